@@ -1,0 +1,26 @@
+# Notes
+
+## Open questions about the spec
+- **Is a stage fed when it's "idle", or "about to go idle"?** The spec says both. Each stage has a
+  mark, `feed_at`, and counts as idle when the work standing at it is down to that mark. The default
+  is 0, so nothing is released early until the stage is empty, unless the user asks for it.
+- **May an early release overload a later stage without bound?** The spec sets no bound, so there is
+  none. A fast first stage that keeps running dry can flood a slow stage after it. The user can turn
+  early releases off for such a stage.
+- **What is urgency?** We take the earliest due date, and then the job that was added first. The
+  amount of work plays no part.
+- **What is the discount?** We take the usual one in workload control: the nth step of a route counts
+  for 1/n of its work. It stays fixed as the job moves, or progress could push a stage over its limit.
+- **Does a blocked job hold back less urgent ones?** We say no. So smaller jobs can keep overtaking a
+  large one, and a job that's larger than a limit only ever leaves by an early release.
+
+## Rules that must always hold
+1. An ordinary release never pushes any stage over its limit.
+2. A job that doesn't fit is released only when its first stage is idle, and is then marked as early.
+3. Each stage's load is the sum of the contributions of released jobs that haven't finished there.
+4. A review leaves no job waiting that fits, or that could feed an idle stage.
+5. When jobs compete for room, or for an idle stage, the more urgent one gets it.
+6. No job is lost or released twice, and a call that's refused changes nothing.
+7. A blocked job names a stage that really has no room for it.
+
+## Other rules
