@@ -2,3 +2,8 @@
 // feed a stage that's about to go idle.
 
 pub module
+
+import ./route
+
+// One visit to a stage, as in `Step { stage: "weld", work: 90m }`.
+pub type Step = route.Step

@@ -1,0 +1,66 @@
+// A job's way through the stages, and how much it counts toward each stage's load.
+//
+// Amounts are kept as whole microseconds, since a sum of Durations is silently clamped.
+
+// The longest Duration, in microseconds, which is about 36,000 years.
+pub const max_work = 1 << 60
+
+// One visit to a stage, and the work that's needed there.
+pub data Step { stage: Text, work: Duration }
+
+pub type Route {
+  pub readonly steps: List<Step>,
+  // How many steps are finished.
+  pub readonly done: Size,
+  // What the unfinished steps count for at each stage, in the order of the first visits.
+  pub readonly shares: Map<Text, Int>,
+}
+  claim @done < @steps.size
+  claim every step in @steps { step.work > 0s and @shares.has(step.stage) }
+  claim every stage: Text {
+    (@shares.get(stage) else 0) == contribution(@steps, @done, stage)
+  }
+
+pub fn Route.new(take steps: List<Step>) -> Route {
+  proved require steps.size > 0 and every step in steps { step.work > 0s }
+  claim result.steps == old steps and result.done == 0
+  claim every stage, share in result.shares {
+    share > 0 and any step in result.steps { step.stage == stage }
+  }
+
+  var shares = Map<Text, Int>()
+  for index, step in steps {
+    invariant every stage: Text {
+      (shares.get(stage) else 0) == range_list(0, index).sum(at => counted_at(steps, at, stage))
+    }
+
+    shares.get_or_insert(step.stage, 0) += discounted(step.work, index)
+  }
+
+  Route { steps, done: 0, shares }
+}
+
+// The nth step counts for 1/n of its work. That's rounded up, so that no step is free and rounding
+// never lets a job past a limit.
+fn discounted(work: Duration, index: Size) -> Int {
+  claim (result - 1) * (index + 1) < work.micros() <= result * (index + 1)
+
+  work.micros().ceil_div(index + 1)
+}
+
+// What a job contributes to a stage's load once it has finished `done` of its steps.
+pub spec fn contribution(steps: [Step], done: Int, stage: Str) -> Int {
+  claim result >= 0
+
+  range_list(done, steps.size).sum(at => counted_at(steps, at, stage))
+}
+
+spec fn counted_at(steps: [Step], index: Int, stage: Str) -> Int {
+  claim result >= 0
+
+  if steps.get(index) is some(step) and step.stage == stage and step.work > 0s {
+    (step.work.micros() + index) / (index + 1)
+  } else {
+    0
+  }
+}
