@@ -10,12 +10,15 @@ pub data Step { stage: Text, work: Duration }
 
 pub type Route {
   pub readonly steps: List<Step>,
+  // The work of all the steps, with no discount.
+  pub readonly work: Int,
   // How many steps are finished.
   pub readonly done: Size,
   // What the unfinished steps count for at each stage, in the order of the first visits.
   pub readonly shares: Map<Text, Int>,
 }
   claim @done < @steps.size
+  claim @work == @steps.sum(step => step.work.micros()) and 0 < @work <= max_work
   claim every step in @steps { step.work > 0s and @shares.has(step.stage) }
   claim every stage: Text {
     (@shares.get(stage) else 0) == contribution(@steps, @done, stage)
@@ -23,6 +26,7 @@ pub type Route {
 
 pub fn Route.new(take steps: List<Step>) -> Route {
   proved require steps.size > 0 and every step in steps { step.work > 0s }
+  proved require steps.sum(step => step.work.micros()) <= max_work
   claim result.steps == old steps and result.done == 0
   claim every stage, share in result.shares {
     share > 0 and any step in result.steps { step.stage == stage }
@@ -37,7 +41,8 @@ pub fn Route.new(take steps: List<Step>) -> Route {
     shares.get_or_insert(step.stage, 0) += discounted(step.work, index)
   }
 
-  Route { steps, done: 0, shares }
+  work = steps.sum(step => step.work.micros())
+  Route { steps, work, done: 0, shares }
 }
 
 // The nth step counts for 1/n of its work. That's rounded up, so that no step is free and rounding

@@ -3,7 +3,91 @@
 
 pub module
 
-import ./route
+import ./refusal
+import ./route { Route, max_work }
 
 // One visit to a stage, as in `Step { stage: "weld", work: 90m }`.
 pub type Step = route.Step
+
+// Why a call failed. A call that fails changes nothing.
+pub type Refusal = refusal.Refusal
+
+// Amounts of work are in microseconds, as they are in a Route.
+type Stage { limit: Int }
+
+type Job { due: Moment, arrival: Int, route: Route }
+
+// The stages of a process, and the jobs that are waiting to enter it or are on their way through.
+pub type Shop {
+  stages: Map<Text, Stage>,
+  jobs: Map<Text, Job>,
+  arrivals: Int,
+  // The work of all the jobs, with no discount. Keeping this in range keeps every load in range.
+  booked: Int,
+}
+  claim every _, job in @jobs {
+    every step in job.route.steps { @stages.has(step.stage) }
+  }
+  claim @booked == @jobs.values().sum(job => job.route.work) and @booked <= max_work
+
+pub fn Shop.new() -> Shop { Shop { stages: Map(), jobs: Map(), arrivals: 0, booked: 0 } }
+
+// Adds a stage. An ordinary release may fill its load up to `limit`, and no further.
+pub fn Shop.add_stage(edit self, name: Str, limit: Duration) fails Refusal {
+  claim if fails { identical(self, old self) }
+
+  if @stages.has(name) { fail :duplicate_stage(name) }
+  if limit < 0s { fail :negative_limit(name) }
+  @stages[name] = Stage { limit: limit.micros() }
+}
+
+// Puts a job in the pool. Its steps are done in order, and may visit a stage more than once.
+pub fn Shop.add_job(edit self, id: Str, due: Moment, take steps: List<Step>) fails Refusal {
+  claim if fails { identical(self, old self) }
+  claim if succeeds {
+    not (old @jobs).has(id)
+      and @jobs.get(id) is some(job)
+      and job.due == due
+      and job.route.steps == old steps
+  }
+
+  claim @keeps_other_jobs(old self, id)
+
+  if @jobs.has(id) { fail :duplicate_job(id) }
+  @check_steps(steps)
+  job = Job { due, arrival: @arrivals, route: Route.new(steps) }
+  @arrivals += 1
+  @booked += job.route.work
+  @jobs[id] = job
+}
+
+fn Shop.check_steps(self, steps: [Step]) fails Refusal {
+  claim succeeds
+    == (steps.size > 0
+      and @booked + steps.sum(step => step.work.micros()) <= max_work
+      and every step in steps { @stages.has(step.stage) and step.work > 0s })
+
+  if steps.is_empty() { fail :empty_route }
+  var booked = @booked
+  for index, step in steps {
+    invariant booked == @booked + steps[..index].sum(earlier => earlier.work.micros())
+    invariant booked <= max_work
+
+    if not @stages.has(step.stage) { fail :unknown_stage(step.stage) }
+    if step.work <= 0s { fail :no_work_at(step.stage) }
+    booked += step.work.micros()
+    if booked > max_work { fail :too_much_work }
+  }
+}
+
+// The ids of the jobs that haven't been released, most urgent first.
+pub fn Shop.pool(self) -> List<Text> { @jobs.keys().sorted_by(id => @jobs[id].rank()) }
+
+// The job with the lower rank is the more urgent.
+fn Job.rank(self) -> (Moment, Int) { (@due, @arrival) }
+
+spec fn Shop.keeps_other_jobs(self, before: Shop, id: Str) -> Bool {
+  every other: Text {
+    other == id or identical(@jobs.get(other), before.jobs.get(other))
+  }
+}
