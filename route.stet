@@ -19,7 +19,8 @@ pub type Route {
 }
   claim @done < @steps.size
   claim @work == @steps.sum(step => step.work.micros()) and 0 < @work <= max_work
-  claim every step in @steps { step.work > 0s and @shares.has(step.stage) }
+  claim every step in @steps { step.work > 0s }
+  claim every _, share in @shares { share > 0 }
   claim every stage: Text {
     (@shares.get(stage) else 0) == contribution(@steps, @done, stage)
   }
@@ -28,8 +29,8 @@ pub fn Route.new(take steps: List<Step>) -> Route {
   proved require steps.size > 0 and every step in steps { step.work > 0s }
   proved require steps.sum(step => step.work.micros()) <= max_work
   claim result.steps == old steps and result.done == 0
-  claim every stage, share in result.shares {
-    share > 0 and any step in result.steps { step.stage == stage }
+  claim every stage, _ in result.shares {
+    any step in result.steps { step.stage == stage }
   }
 
   var shares = Map<Text, Int>()

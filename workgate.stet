@@ -12,10 +12,21 @@ pub type Step = route.Step
 // Why a call failed. A call that fails changes nothing.
 pub type Refusal = refusal.Refusal
 
-// Amounts of work are in microseconds, as they are in a Route.
-type Stage { limit: Int }
+// A job that a review has let out of the pool.
+pub data Release { job: Text }
 
-type Job { due: Moment, arrival: Int, route: Route }
+pub data StageStatus {
+  limit: Duration,
+  // The discounted work that released jobs have yet to finish here.
+  load: Duration,
+}
+
+// Amounts of work are in microseconds, as they are in a Route.
+type Amount = Int where 0 <= it <= max_work
+
+type Stage { limit: Amount, load: Int = 0 }
+
+type Job { due: Moment, arrival: Int, route: Route, is_released: Bool = false }
 
 // The stages of a process, and the jobs that are waiting to enter it or are on their way through.
 pub type Shop {
@@ -26,8 +37,10 @@ pub type Shop {
   booked: Int,
 }
   claim every _, job in @jobs {
-    every step in job.route.steps { @stages.has(step.stage) }
+    every name, _ in job.route.shares { @stages.has(name) }
   }
+  // Each stage's load is the sum of what the released jobs have yet to finish there.
+  claim every name, stage in @stages { stage.load == @jobs.values().sum(job => job.load_on(name)) }
   claim @booked == @jobs.values().sum(job => job.route.work) and @booked <= max_work
 
 pub fn Shop.new() -> Shop { Shop { stages: Map(), jobs: Map(), arrivals: 0, booked: 0 } }
@@ -80,8 +93,74 @@ fn Shop.check_steps(self, steps: [Step]) fails Refusal {
   }
 }
 
+// Goes through the pool, most urgent job first, and releases each job that fits. Returns the
+// releases in the order that they were made.
+pub fn Shop.review(edit self) -> List<Release> {
+  // No stage is pushed over its limit, or further over it.
+  claim every name, stage in @stages {
+    (old @stages).get(name) is some(before)
+      and stage.limit == before.limit
+      and stage.load <= max(before.load, before.limit)
+  }
+
+  var releases = List<Release>()
+  for id in @pool() {
+    if @has_room_for(@jobs[id]) {
+      @release(id)
+      releases.push(Release { job: id })
+    }
+  }
+
+  releases
+}
+
+fn Shop.has_room_for(self, job: Job) -> Bool {
+  job.route.shares.all((name, share) => @stages[name].load + share <= @stages[name].limit)
+}
+
+// Every release goes through here.
+fn Shop.release(edit self, id: Str) {
+  require @jobs.has(id) and not @jobs[id].is_released
+
+  edit job = @jobs[id]
+  job.is_released = true
+  shift_loads(edit @stages, job.route.shares, 1)
+}
+
+// Adds a job's shares to the stages' loads if sign is 1, and takes them off if it's -1.
+fn shift_loads(edit stages: Map<Text, Stage>, shares: Map<Text, Int>, sign: Int) {
+  claim every name: Text { stages.has(name) == (old stages).has(name) }
+  claim every name, stage in stages {
+    (old stages).get(name) is some(before)
+      and stage.load == before.load + sign * (shares.get(name) else 0)
+      and stage == Stage { ..before, load: stage.load }
+  }
+
+  for name, share in shares {
+    invariant every other, stage in stages {
+      (old stages).get(other) is some(before)
+        and stage.load
+          == before.load + if _rest.has(other) { 0 } else { sign * (shares.get(other) else 0) }
+    }
+
+    stages[name].load += sign * share
+  }
+}
+
+// Returns none if there's no such stage.
+pub fn Shop.stage(self, name: Str) -> StageStatus? {
+  stage = try @stages.get(name)
+  StageStatus { limit: to_duration(stage.limit), load: to_duration(stage.load) }
+}
+
+fn to_duration(micros: Int) -> Duration {
+  Duration.checked_from_micros(micros) else panic("no amount is more than the booked work")
+}
+
 // The ids of the jobs that haven't been released, most urgent first.
-pub fn Shop.pool(self) -> List<Text> { @jobs.keys().sorted_by(id => @jobs[id].rank()) }
+pub fn Shop.pool(self) -> List<Text> {
+  @jobs.keys().filter(id => not @jobs[id].is_released).sorted_by(id => @jobs[id].rank())
+}
 
 // The job with the lower rank is the more urgent.
 fn Job.rank(self) -> (Moment, Int) { (@due, @arrival) }
@@ -90,4 +169,8 @@ spec fn Shop.keeps_other_jobs(self, before: Shop, id: Str) -> Bool {
   every other: Text {
     other == id or identical(@jobs.get(other), before.jobs.get(other))
   }
+}
+
+spec fn Job.load_on(self, stage: Str) -> Int {
+  if @is_released { route.contribution(@route.steps, @route.done, stage) } else { 0 }
 }

@@ -12,3 +12,11 @@ pub fn metal_shop() -> Shop {
   for name in ["saw", "weld", "paint"] { shop.add_stage(name, limit: 10h) }
   shop
 }
+
+// The loads of saw, weld and paint.
+pub fn loads(shop: Shop) -> List<Duration> {
+  ["saw", "weld", "paint"].map(name => shop.stage(name)?.load else panic("it's a metal shop"))
+}
+
+// Runs a review, and returns the ids of the jobs that it released.
+pub fn review(edit shop: Shop) -> List<Text> { shop.review().map(release => release.job) }
