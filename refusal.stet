@@ -5,9 +5,13 @@ pub type Refusal =
   | unknown_stage(Text)
   | negative_limit(Text)
   | duplicate_job(Text)
+  | unknown_job(Text)
   | empty_route
   | no_work_at(Text)
   | too_much_work
+  | not_released(Text)
+  // The report named another stage. This holds the one that the job is at.
+  | job_is_at(Text)
 
 pub Refusal is Shown {
   fn text(self) -> Text {
@@ -16,9 +20,12 @@ pub Refusal is Shown {
       :unknown_stage(stage) => "there is no stage called {stage}"
       :negative_limit(stage) => "the limit of {stage} can't be negative"
       :duplicate_job(job) => "there is already a job called {job}"
+      :unknown_job(job) => "there is no job called {job}"
       :empty_route => "a route needs at least one step"
       :no_work_at(stage) => "the work at {stage} has to be more than 0"
       :too_much_work => "the shop's jobs would add up to more work than a Duration can hold"
+      :not_released(job) => "{job} is still in the pool"
+      :job_is_at(stage) => "the job is at {stage}, and not at the stage that was reported"
     }
   }
 }

@@ -14,7 +14,8 @@ pub type Route {
   pub readonly work: Int,
   // How many steps are finished.
   pub readonly done: Size,
-  // What the unfinished steps count for at each stage, in the order of the first visits.
+  // What the unfinished steps count for at each stage. Until a step is finished, the stages are in
+  // the order of their first visits.
   pub readonly shares: Map<Text, Int>,
 }
   claim @done < @steps.size
@@ -44,6 +45,30 @@ pub fn Route.new(take steps: List<Step>) -> Route {
 
   work = steps.sum(step => step.work.micros())
   Route { steps, work, done: 0, shares }
+}
+
+// The stage of the first step that isn't finished.
+pub fn Route.stage(self) -> Str { @steps[@done].stage }
+
+pub fn Route.is_on_last_step(self) -> Bool { @done == @steps.size - 1 }
+
+// Finishes the current step, and returns what it counted for.
+pub fn Route.advance(edit self) -> Int {
+  require not @is_on_last_step()
+  claim @steps == old @steps and @done == old @done + 1
+  claim every stage: Text {
+    contribution(@steps, old @done, stage) - contribution(@steps, @done, stage)
+      == if stage == (old self).stage() { result } else { 0 }
+  }
+
+  claim every stage, _ in @shares { (old @shares).has(stage) }
+
+  step = @steps[@done]
+  freed = discounted(step.work, @done)
+  @shares[step.stage] -= freed
+  if @shares[step.stage] == 0 { @shares.swap_remove(step.stage) }
+  @done += 1
+  freed
 }
 
 // The nth step counts for 1/n of its work. That's rounded up, so that no step is free and rounding

@@ -127,6 +127,52 @@ fn Shop.release(edit self, id: Str) {
   shift_loads(edit @stages, job.route.shares, 1)
 }
 
+// Reports that a job has finished its step at `stage`, which frees the room that the step took.
+// Returns the job's next stage, or none if that was its last, and the shop has now forgotten it.
+pub fn Shop.finish_step(edit self, id: Str, stage: Str) -> ignorable Text? fails Refusal {
+  claim succeeds == ((old @jobs).get(id) is some(job) and job.is_at(stage))
+  claim if fails { identical(self, old self) }
+  claim if succeeds and (old @jobs).get(id) is some(before) {
+    if before.route.steps.get(before.route.done + 1) is some(next) {
+      result == next.stage
+        and @jobs.get(id) is some(job)
+        and job.is_released
+        and job.route.steps == before.route.steps
+        and job.route.done == before.route.done + 1
+    } else {
+      result is none and not @jobs.has(id)
+    }
+  }
+
+  claim @keeps_other_jobs(old self, id)
+
+  @check_is_at(id, stage)
+  if @jobs[id].route.is_on_last_step() {
+    @remove(id)
+    return none
+  }
+
+  edit job = @jobs[id]
+  @stages[stage].load -= job.route.advance()
+  job.route.stage()
+}
+
+fn Shop.check_is_at(self, id: Str, stage: Str) fails Refusal {
+  job = @jobs.get(id) else fail :unknown_job(id)
+  if not job.is_released { fail :not_released(id) }
+  if job.route.stage() != stage { fail :job_is_at(job.route.stage()) }
+}
+
+// Forgets a job, and gives back whatever room it still takes.
+fn Shop.remove(edit self, id: Str) {
+  require @jobs.has(id)
+
+  job = @jobs[id]
+  if job.is_released { shift_loads(edit @stages, job.route.shares, -1) }
+  @booked -= job.route.work
+  @jobs.swap_remove(id)
+}
+
 // Adds a job's shares to the stages' loads if sign is 1, and takes them off if it's -1.
 fn shift_loads(edit stages: Map<Text, Stage>, shares: Map<Text, Int>, sign: Int) {
   claim every name: Text { stages.has(name) == (old stages).has(name) }
@@ -173,4 +219,8 @@ spec fn Shop.keeps_other_jobs(self, before: Shop, id: Str) -> Bool {
 
 spec fn Job.load_on(self, stage: Str) -> Int {
   if @is_released { route.contribution(@route.steps, @route.done, stage) } else { 0 }
+}
+
+spec fn Job.is_at(self, stage: Str) -> Bool {
+  @is_released and @route.steps[@route.done].stage == stage
 }

@@ -1,0 +1,47 @@
+import ./helpers { day, loads, metal_shop, review, steps }
+
+test "a report frees its own step's room, and later steps keep their discount" {
+  var shop = metal_shop()
+  shop.add_job("gate", day(1), steps([("saw", 6h), ("weld", 6h), ("saw", 6h)]))
+  _ = shop.review()
+  expect loads(shop) == [8h, 3h, 0h]
+  expect shop.finish_step("gate", "saw") == "weld"
+  expect loads(shop) == [2h, 3h, 0h]
+  expect shop.finish_step("gate", "weld") == "saw"
+  expect loads(shop) == [2h, 0h, 0h]
+  expect shop.finish_step("gate", "saw") is none
+  expect loads(shop) == [0h, 0h, 0h]
+}
+
+test "freed room goes to a waiting job at the next review" {
+  var shop = metal_shop()
+  for id in ["a", "b", "c"] { shop.add_job(id, day(1), steps([("saw", 5h)])) }
+  expect review(edit shop) == ["a", "b"]
+  shop.finish_step("b", "saw")
+  expect shop.pool() == ["c"]
+  expect review(edit shop) == ["c"]
+}
+
+test "a report that's early, out of order or repeated is refused" {
+  var shop = metal_shop()
+  shop.add_job("gate", day(1), steps([("saw", 6h), ("weld", 6h)]))
+  expect shop.finish_step("gate", "saw") fails :not_released("gate")
+  _ = shop.review()
+  expect shop.finish_step("gate", "weld") fails :job_is_at("saw")
+  shop.finish_step("gate", "saw")
+  expect shop.finish_step("gate", "saw") fails :job_is_at("weld")
+  expect loads(shop) == [0h, 3h, 0h]
+  shop.finish_step("gate", "weld")
+  expect shop.finish_step("gate", "weld") fails :unknown_job("gate")
+}
+
+test "a finished job leaves nothing behind, so its id and its work can be used again" {
+  var shop = metal_shop()
+  longest = (1 << 60) * 1us
+  shop.add_stage("age", limit: longest)
+  for _ in 0..20 {
+    shop.add_job("cask", day(1), steps([("age", longest)]))
+    expect review(edit shop) == ["cask"]
+    shop.finish_step("cask", "age")
+  }
+}
