@@ -4,6 +4,7 @@ pub type Refusal =
   | duplicate_stage(Text)
   | unknown_stage(Text)
   | negative_limit(Text)
+  | negative_feed_mark(Text)
   | duplicate_job(Text)
   | unknown_job(Text)
   | empty_route
@@ -19,6 +20,7 @@ pub Refusal is Shown {
       :duplicate_stage(stage) => "there is already a stage called {stage}"
       :unknown_stage(stage) => "there is no stage called {stage}"
       :negative_limit(stage) => "the limit of {stage} can't be negative"
+      :negative_feed_mark(stage) => "the feed_at of {stage} can't be negative"
       :duplicate_job(job) => "there is already a job called {job}"
       :unknown_job(job) => "there is no job called {job}"
       :empty_route => "a route needs at least one step"

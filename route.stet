@@ -14,11 +14,13 @@ pub type Route {
   pub readonly work: Int,
   // How many steps are finished.
   pub readonly done: Size,
+  // The work that remains of the current step, with no discount.
+  pub readonly work_left: Int,
   // What the unfinished steps count for at each stage. Until a step is finished, the stages are in
   // the order of their first visits.
   pub readonly shares: Map<Text, Int>,
 }
-  claim @done < @steps.size
+  claim @done < @steps.size and @work_left > 0
   claim @work == @steps.sum(step => step.work.micros()) and 0 < @work <= max_work
   claim every step in @steps { step.work > 0s }
   claim every _, share in @shares { share > 0 }
@@ -44,7 +46,8 @@ pub fn Route.new(take steps: List<Step>) -> Route {
   }
 
   work = steps.sum(step => step.work.micros())
-  Route { steps, work, done: 0, shares }
+  work_left = steps[0].work.micros()
+  Route { steps, work, done: 0, work_left, shares }
 }
 
 // The stage of the first step that isn't finished.
@@ -68,6 +71,7 @@ pub fn Route.advance(edit self) -> Int {
   @shares[step.stage] -= freed
   if @shares[step.stage] == 0 { @shares.swap_remove(step.stage) }
   @done += 1
+  @work_left = @steps[@done].work.micros()
   freed
 }
 

@@ -13,18 +13,26 @@ pub type Step = route.Step
 pub type Refusal = refusal.Refusal
 
 // A job that a review has let out of the pool.
-pub data Release { job: Text }
+pub data Release { job: Text, first_stage: Text, kind: ReleaseKind }
+
+pub type ReleaseKind =
+  // Every stage on the job's route had room for it.
+  | ordinary
+  // The job didn't fit, but its first stage was idle.
+  | early
 
 pub data StageStatus {
   limit: Duration,
   // The discounted work that released jobs have yet to finish here.
   load: Duration,
+  // The work that's left of the steps that jobs are on here now, with no discount.
+  queue: Duration,
 }
 
 // Amounts of work are in microseconds, as they are in a Route.
 type Amount = Int where 0 <= it <= max_work
 
-type Stage { limit: Amount, load: Int = 0 }
+type Stage { limit: Amount, feed_at: Amount?, load: Int = 0, queue: Int = 0 }
 
 type Job { due: Moment, arrival: Int, route: Route, is_released: Bool = false }
 
@@ -41,17 +49,26 @@ pub type Shop {
   }
   // Each stage's load is the sum of what the released jobs have yet to finish there.
   claim every name, stage in @stages { stage.load == @jobs.values().sum(job => job.load_on(name)) }
+  claim every name, stage in @stages {
+    stage.queue == @jobs.values().sum(job => job.queued_at(name))
+  }
+  claim every _, job in @jobs { job.is_released or job.route.done == 0 }
   claim @booked == @jobs.values().sum(job => job.route.work) and @booked <= max_work
 
 pub fn Shop.new() -> Shop { Shop { stages: Map(), jobs: Map(), arrivals: 0, booked: 0 } }
 
 // Adds a stage. An ordinary release may fill its load up to `limit`, and no further.
-pub fn Shop.add_stage(edit self, name: Str, limit: Duration) fails Refusal {
+//
+// The stage counts as idle while its queue is `feed_at` or less. Raise that to feed the stage
+// before it runs dry, or pass none if no job should ever be released early for it.
+pub fn Shop.add_stage(edit self, name: Str, limit: Duration, feed_at: Duration? = 0s)
+    fails Refusal {
   claim if fails { identical(self, old self) }
 
   if @stages.has(name) { fail :duplicate_stage(name) }
   if limit < 0s { fail :negative_limit(name) }
-  @stages[name] = Stage { limit: limit.micros() }
+  if feed_at is some(mark) and mark < 0s { fail :negative_feed_mark(name) }
+  @stages[name] = Stage { limit: limit.micros(), feed_at: feed_at?.micros() }
 }
 
 // Puts a job in the pool. Its steps are done in order, and may visit a stage more than once.
@@ -93,38 +110,76 @@ fn Shop.check_steps(self, steps: [Step]) fails Refusal {
   }
 }
 
-// Goes through the pool, most urgent job first, and releases each job that fits. Returns the
+// Goes through the pool, most urgent job first, and releases each job that fits. Any stage that's
+// still idle is then fed with the most urgent jobs that start there, until it isn't. Returns the
 // releases in the order that they were made.
 pub fn Shop.review(edit self) -> List<Release> {
-  // No stage is pushed over its limit, or further over it.
+  ordinary = @release_all(:ordinary)
+  early = @release_all(:early)
+  ordinary + early
+}
+
+fn Shop.release_all(edit self, kind: ReleaseKind) -> List<Release> {
+  // Ordinary releases push no stage over its limit, or further over it.
   claim every name, stage in @stages {
     (old @stages).get(name) is some(before)
       and stage.limit == before.limit
-      and stage.load <= max(before.load, before.limit)
+      and (kind == :early or stage.load <= max(before.load, before.limit))
   }
 
+  // A release only fills stages, so a job that's ruled out at the start needn't be sorted.
+  candidates = @most_urgent_first(job => @may_release(kind, job))
   var releases = List<Release>()
-  for id in @pool() {
-    if @has_room_for(@jobs[id]) {
-      @release(id)
-      releases.push(Release { job: id })
+  for id in candidates {
+    invariant @keeps_stage_settings(old self)
+    invariant every name, stage in @stages {
+      (old @stages).get(name) is some(before)
+        and (kind == :early or stage.load <= max(before.load, before.limit))
     }
+
+    if not @may_release(kind, @jobs[id]) { continue }
+    @release(id)
+    releases.push(Release { job: id, first_stage: @jobs[id].route.stage(), kind })
   }
 
   releases
 }
 
-fn Shop.has_room_for(self, job: Job) -> Bool {
-  job.route.shares.all((name, share) => @stages[name].load + share <= @stages[name].limit)
+fn Shop.may_release(self, kind: ReleaseKind, job: Job) -> Bool {
+  proved require job.is_released or job.route.done == 0
+  proved require every name, _ in job.route.shares { @stages.has(name) }
+  claim result == @allows(kind, job)
+
+  if job.is_released { return false }
+  match kind {
+    :ordinary => job.route.shares.all((name, share) => share <= @stages[name].room())
+    :early => @stages[job.route.stage()].is_idle()
+  }
 }
+
+// This is negative if the stage is over its limit.
+fn Stage.room(self) -> Int { @limit - @load }
+
+fn Stage.is_idle(self) -> Bool { @feed_at is some(mark) and @queue <= mark }
 
 // Every release goes through here.
 fn Shop.release(edit self, id: Str) {
   require @jobs.has(id) and not @jobs[id].is_released
+  spec released = (old @jobs)[id]
+
+  claim identical(@jobs.get(id), some(Job { ..released, is_released: true }))
+  claim @keeps_other_jobs(old self, id)
+  claim @keeps_stage_settings(old self)
+  claim every name, stage in @stages {
+    (old @stages).get(name) is some(before)
+      and stage.load == before.load + released.contribution(name)
+      and stage.queue >= before.queue
+  }
 
   edit job = @jobs[id]
   job.is_released = true
   shift_loads(edit @stages, job.route.shares, 1)
+  @stages[job.route.stage()].queue += job.route.work_left
 }
 
 // Reports that a job has finished its step at `stage`, which frees the room that the step took.
@@ -153,8 +208,27 @@ pub fn Shop.finish_step(edit self, id: Str, stage: Str) -> ignorable Text? fails
   }
 
   edit job = @jobs[id]
-  @stages[stage].load -= job.route.advance()
+  move_on(edit @stages, edit job)
   job.route.stage()
+}
+
+// Takes a released job from its current stage to its next.
+fn move_on(edit stages: Map<Text, Stage>, edit job: Job) {
+  require job.is_released
+  claim job.is_released
+    and job.route.steps == old job.route.steps
+    and job.route.done == old job.route.done + 1
+  claim every name: Text { stages.has(name) == (old stages).has(name) }
+  claim every name, stage in stages {
+    (old stages).get(name) is some(before)
+      and stage.load - job.load_on(name) == before.load - (old job).load_on(name)
+      and stage.queue - job.queued_at(name) == before.queue - (old job).queued_at(name)
+  }
+
+  edit finished = stages[job.route.stage()]
+  finished.queue -= job.route.work_left
+  finished.load -= job.route.advance()
+  stages[job.route.stage()].queue += job.route.work_left
 }
 
 fn Shop.check_is_at(self, id: Str, stage: Str) fails Refusal {
@@ -168,7 +242,11 @@ fn Shop.remove(edit self, id: Str) {
   require @jobs.has(id)
 
   job = @jobs[id]
-  if job.is_released { shift_loads(edit @stages, job.route.shares, -1) }
+  if job.is_released {
+    shift_loads(edit @stages, job.route.shares, -1)
+    @stages[job.route.stage()].queue -= job.route.work_left
+  }
+
   @booked -= job.route.work
   @jobs.swap_remove(id)
 }
@@ -196,7 +274,11 @@ fn shift_loads(edit stages: Map<Text, Stage>, shares: Map<Text, Int>, sign: Int)
 // Returns none if there's no such stage.
 pub fn Shop.stage(self, name: Str) -> StageStatus? {
   stage = try @stages.get(name)
-  StageStatus { limit: to_duration(stage.limit), load: to_duration(stage.load) }
+  StageStatus {
+    limit: to_duration(stage.limit),
+    load: to_duration(stage.load),
+    queue: to_duration(stage.queue),
+  }
 }
 
 fn to_duration(micros: Int) -> Duration {
@@ -204,12 +286,18 @@ fn to_duration(micros: Int) -> Duration {
 }
 
 // The ids of the jobs that haven't been released, most urgent first.
-pub fn Shop.pool(self) -> List<Text> {
-  @jobs.keys().filter(id => not @jobs[id].is_released).sorted_by(id => @jobs[id].rank())
-}
+pub fn Shop.pool(self) -> List<Text> { @most_urgent_first(job => not job.is_released) }
 
-// The job with the lower rank is the more urgent.
-fn Job.rank(self) -> (Moment, Int) { (@due, @arrival) }
+// The ids of the jobs that pass a test, in order of due date and then of arrival.
+fn Shop.most_urgent_first(self, is_wanted: fn(Job) -> Bool) -> List<Text> {
+  var ranked = List<(Moment, Int, Text)>()
+  for id, job in @jobs {
+    if is_wanted(job) { ranked.push((job.due, job.arrival, id)) }
+  }
+
+  ranked.sort()
+  ranked.map(((_, _, id)) => id)
+}
 
 spec fn Shop.keeps_other_jobs(self, before: Shop, id: Str) -> Bool {
   every other: Text {
@@ -217,10 +305,38 @@ spec fn Shop.keeps_other_jobs(self, before: Shop, id: Str) -> Bool {
   }
 }
 
+spec fn Shop.keeps_stage_settings(self, before: Shop) -> Bool {
+  every name: Text {
+    @stages.get(name)?.settings() == before.stages.get(name)?.settings()
+  }
+}
+
+spec fn Stage.settings(self) -> (Amount, Amount?) { (@limit, @feed_at) }
+
+// The rule for each kind of release, in terms of the job's steps.
+spec fn Shop.allows(self, kind: ReleaseKind, job: Job) -> Bool {
+  not job.is_released and match kind {
+    :ordinary => every name, stage in @stages {
+      job.contribution(name) == 0 or stage.load + job.contribution(name) <= stage.limit
+    }
+    :early => @stages.get(job.route.steps[0].stage) is some(first)
+      and first.feed_at is some(mark)
+      and first.queue <= mark
+  }
+}
+
+spec fn Job.contribution(self, stage: Str) -> Int {
+  route.contribution(@route.steps, @route.done, stage)
+}
+
 spec fn Job.load_on(self, stage: Str) -> Int {
-  if @is_released { route.contribution(@route.steps, @route.done, stage) } else { 0 }
+  if @is_released { @contribution(stage) } else { 0 }
 }
 
 spec fn Job.is_at(self, stage: Str) -> Bool {
-  @is_released and @route.steps[@route.done].stage == stage
+  @is_released and @route.steps.get(@route.done) is some(step) and step.stage == stage
+}
+
+spec fn Job.queued_at(self, stage: Str) -> Int {
+  if @is_at(stage) { @route.work_left } else { 0 }
 }

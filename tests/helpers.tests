@@ -18,5 +18,7 @@ pub fn loads(shop: Shop) -> List<Duration> {
   ["saw", "weld", "paint"].map(name => shop.stage(name)?.load else panic("it's a metal shop"))
 }
 
-// Runs a review, and returns the ids of the jobs that it released.
-pub fn review(edit shop: Shop) -> List<Text> { shop.review().map(release => release.job) }
+// Runs a review, and returns the ids of the jobs that it released, with a "!" after each early one.
+pub fn review(edit shop: Shop) -> List<Text> {
+  shop.review().map(release => release.job + if release.kind == :early { "!" } else { "" })
+}
