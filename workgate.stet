@@ -21,6 +21,23 @@ pub type ReleaseKind =
   // The job didn't fit, but its first stage was idle.
   | early
 
+pub type JobStatus =
+  // It's in the pool and fits, though a review may give the room to a more urgent job.
+  | fits
+  // It's in the pool, and only an early release could let it out now.
+  | blocked(Bottleneck)
+  // It has been released, and this is the stage of its current step.
+  | at(Text)
+
+// The stage that's furthest from having room for a job. Of several, it's the first on the route.
+pub data Bottleneck {
+  stage: Text,
+  // What the job would add to the stage's load.
+  needed: Duration,
+  // How far the load has to fall, or the limit to rise, for the job to fit there.
+  shortfall: Duration,
+}
+
 pub data StageStatus {
   limit: Duration,
   // The discounted work that released jobs have yet to finish here.
@@ -271,6 +288,30 @@ fn shift_loads(edit stages: Map<Text, Stage>, shares: Map<Text, Int>, sign: Int)
   }
 }
 
+// Returns none if there's no such job, as when it has finished.
+pub fn Shop.job(self, id: Str) -> JobStatus? {
+  claim (result is not none) == @jobs.has(id)
+  claim if result is some(status) and @jobs.get(id) is some(job) {
+    match status {
+      :fits => @allows(:ordinary, job)
+      :blocked(bottleneck) => not job.is_released and @is_bottleneck(bottleneck, job)
+      :at(stage) => job.is_at(stage)
+    }
+  }
+
+  job = try @jobs.get(id)
+  if job.is_released { return :at(job.route.stage()) }
+  tightest = job.route.shares.entry_list().min_by(share => @stages[share.key].room() - share.value)
+    else panic("a route has a step")
+  shortfall = tightest.value - @stages[tightest.key].room()
+  if shortfall <= 0 { return :fits }
+  :blocked(Bottleneck {
+    stage: tightest.key,
+    needed: to_duration(tightest.value),
+    shortfall: to_duration(shortfall),
+  })
+}
+
 // Returns none if there's no such stage.
 pub fn Shop.stage(self, name: Str) -> StageStatus? {
   stage = try @stages.get(name)
@@ -323,6 +364,20 @@ spec fn Shop.allows(self, kind: ReleaseKind, job: Job) -> Bool {
       and first.feed_at is some(mark)
       and first.queue <= mark
   }
+}
+
+// The job would take this stage over its limit, and no other stage further.
+spec fn Shop.is_bottleneck(self, bottleneck: Bottleneck, job: Job) -> Bool {
+  needed = job.contribution(bottleneck.stage)
+  shortfall = bottleneck.shortfall.micros()
+  needed > 0
+    and shortfall > 0
+    and bottleneck.needed.micros() == needed
+    and @stages.get(bottleneck.stage) is some(stage)
+    and stage.load + needed == stage.limit + shortfall
+    and every name, other in @stages {
+      job.contribution(name) == 0 or other.load + job.contribution(name) <= other.limit + shortfall
+    }
 }
 
 spec fn Job.contribution(self, stage: Str) -> Int {
