@@ -13,6 +13,8 @@ pub type Refusal =
   | not_released(Text)
   // The report named another stage. This holds the one that the job is at.
   | job_is_at(Text)
+  // This holds the work that the step was given.
+  | work_left_out_of_range(Duration)
 
 pub Refusal is Shown {
   fn text(self) -> Text {
@@ -28,6 +30,7 @@ pub Refusal is Shown {
       :too_much_work => "the shop's jobs would add up to more work than a Duration can hold"
       :not_released(job) => "{job} is still in the pool"
       :job_is_at(stage) => "the job is at {stage}, and not at the stage that was reported"
+      :work_left_out_of_range(work) => "the work left has to be from 0 to the step's {work}"
     }
   }
 }

@@ -20,7 +20,7 @@ pub type Route {
   // the order of their first visits.
   pub readonly shares: Map<Text, Int>,
 }
-  claim @done < @steps.size and @work_left > 0
+  claim @done < @steps.size and 0 <= @work_left <= @steps[@done].work.micros()
   claim @work == @steps.sum(step => step.work.micros()) and 0 < @work <= max_work
   claim every step in @steps { step.work > 0s }
   claim every _, share in @shares { share > 0 }
@@ -54,6 +54,12 @@ pub fn Route.new(take steps: List<Step>) -> Route {
 pub fn Route.stage(self) -> Str { @steps[@done].stage }
 
 pub fn Route.is_on_last_step(self) -> Bool { @done == @steps.size - 1 }
+
+pub fn Route.set_work_left(edit self, left: Duration) {
+  require 0s <= left <= @steps[@done].work
+
+  @work_left = left.micros()
+}
 
 // Finishes the current step, and returns what it counted for.
 pub fn Route.advance(edit self) -> Int {

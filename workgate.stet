@@ -248,6 +248,25 @@ fn move_on(edit stages: Map<Text, Stage>, edit job: Job) {
   stages[job.route.stage()].queue += job.route.work_left
 }
 
+// Reports how much work is left of a job's step at `stage`, so that a review can tell that the
+// stage is about to go idle. The step counts in full toward the load until it's finished.
+pub fn Shop.report_work_left(edit self, id: Str, stage: Str, left: Duration) fails Refusal {
+  claim if fails { identical(self, old self) }
+  claim if succeeds {
+    @jobs.get(id) is some(job) and job.queued_at(stage) == left.micros()
+  }
+
+  claim every name, after in @stages { (old @stages).get(name)?.load == after.load }
+  claim @keeps_other_jobs(old self, id)
+
+  @check_is_at(id, stage)
+  edit job = @jobs[id]
+  work = job.route.steps[job.route.done].work
+  if not 0s <= left <= work { fail :work_left_out_of_range(work) }
+  @stages[stage].queue += left.micros() - job.route.work_left
+  job.route.set_work_left(left)
+}
+
 fn Shop.check_is_at(self, id: Str, stage: Str) fails Refusal {
   job = @jobs.get(id) else fail :unknown_job(id)
   if not job.is_released { fail :not_released(id) }

@@ -45,3 +45,33 @@ test "a finished job leaves nothing behind, so its id and its work can be used a
     shop.finish_step("cask", "age")
   }
 }
+
+test "a report of the work left lets a stage be fed before it runs dry" {
+  var shop = metal_shop()
+  shop.add_stage("kiln", limit: 8h, feed_at: 30m)
+  for id in ["a", "b", "c"] { shop.add_job(id, day(1), steps([("kiln", 8h)])) }
+  expect review(edit shop) == ["a"]
+  shop.report_work_left("a", "kiln", 31m)
+  expect shop.stage("kiln")?.load == 8h
+  expect review(edit shop).is_empty()
+  shop.report_work_left("a", "kiln", 30m)
+  expect review(edit shop) == ["b!"]
+  shop.finish_step("a", "kiln")
+  expect shop.stage("kiln")?.queue == 8h
+}
+
+test "the work left is from none to all of the current step's" {
+  var shop = metal_shop()
+  shop.add_job("gate", day(1), steps([("saw", 6h), ("weld", 9h)]))
+  expect shop.report_work_left("gate", "saw", 1h) fails :not_released("gate")
+  _ = shop.review()
+  expect shop.report_work_left("gate", "weld", 1h) fails :job_is_at("saw")
+  for left in [-1us, 6h + 1us] {
+    expect shop.report_work_left("gate", "saw", left) fails :work_left_out_of_range(_)
+  }
+
+  for left in [0h, 6h] {
+    shop.report_work_left("gate", "saw", left)
+    expect shop.stage("saw")?.queue == left
+  }
+}
