@@ -88,6 +88,21 @@ pub fn Shop.add_stage(edit self, name: Str, limit: Duration, feed_at: Duration? 
   @stages[name] = Stage { limit: limit.micros(), feed_at: feed_at?.micros() }
 }
 
+// Changes a stage's limit. No job is called back, so this may leave the stage over its new limit.
+pub fn Shop.set_limit(edit self, name: Str, limit: Duration) fails Refusal {
+  claim succeeds == ((old @stages).has(name) and limit >= 0s)
+  claim if succeeds {
+    @stages.get(name) is some(stage) and stage.limit == limit.micros()
+  }
+
+  claim if fails { identical(self, old self) }
+  claim identical(@jobs, old @jobs)
+
+  edit stage = @stages.get(name) else fail :unknown_stage(name)
+  if limit < 0s { fail :negative_limit(name) }
+  stage.limit = limit.micros()
+}
+
 // Puts a job in the pool. Its steps are done in order, and may visit a stage more than once.
 pub fn Shop.add_job(edit self, id: Str, due: Moment, take steps: List<Step>) fails Refusal {
   claim if fails { identical(self, old self) }
@@ -125,6 +140,30 @@ fn Shop.check_steps(self, steps: [Step]) fails Refusal {
     booked += step.work.micros()
     if booked > max_work { fail :too_much_work }
   }
+}
+
+// Changes a job's due date. Among jobs that are due together, it still ranks by when it was added.
+pub fn Shop.set_due(edit self, id: Str, due: Moment) fails Refusal {
+  claim if (old @jobs).get(id) is some(before) {
+    succeeds and identical(@jobs.get(id), some(Job { ..before, due }))
+  } else {
+    fails and identical(self, old self)
+  }
+
+  claim @keeps_other_jobs(old self, id)
+
+  edit job = @jobs.get(id) else fail :unknown_job(id)
+  job.due = due
+}
+
+// Takes a job out of the shop. If it has been released, that frees the room that it still takes.
+pub fn Shop.cancel(edit self, id: Str) fails Refusal {
+  claim succeeds == (old @jobs).has(id) and not @jobs.has(id)
+  claim if fails { identical(self, old self) }
+  claim @keeps_other_jobs(old self, id)
+
+  if not @jobs.has(id) { fail :unknown_job(id) }
+  @remove(id)
 }
 
 // Goes through the pool, most urgent job first, and releases each job that fits. Any stage that's

@@ -1,0 +1,43 @@
+import ./helpers { day, loads, metal_shop, review, steps }
+
+test "a lower limit calls no job back, and a higher one lets more out" {
+  var shop = metal_shop()
+  for id in ["a", "b"] { shop.add_job(id, day(1), steps([("saw", 6h)])) }
+  expect review(edit shop) == ["a"]
+  shop.set_limit("saw", 1h)
+  expect review(edit shop).is_empty() and shop.job("a") == :at("saw")
+  shop.set_limit("saw", 12h)
+  expect review(edit shop) == ["b"]
+}
+
+test "a new due date moves a job in the pool, and a tie still goes by arrival" {
+  var shop = metal_shop()
+  for (id, due) in [("a", 9), ("b", 1), ("c", 2)] {
+    shop.add_job(id, day(due), steps([("saw", 1h)]))
+  }
+
+  shop.set_due("a", day(2))
+  expect shop.pool() == ["b", "a", "c"]
+}
+
+test "canceling frees just the room that a job still takes" {
+  var shop = metal_shop()
+  for id in ["a", "b", "c"] {
+    shop.add_job(id, day(1), steps([("saw", 5h), ("weld", 6h), ("paint", 6h)]))
+  }
+
+  expect review(edit shop) == ["a", "b"]
+  shop.cancel("c")
+  expect loads(shop) == [10h, 6h, 4h] and shop.pool().is_empty()
+  shop.finish_step("a", "saw")
+  shop.cancel("a")
+  expect loads(shop) == [5h, 3h, 2h] and shop.stage("weld")?.queue == 0h
+}
+
+test "a bad change is refused" {
+  var shop = metal_shop()
+  expect shop.set_limit("dip", 1h) fails :unknown_stage("dip")
+  expect shop.set_limit("saw", -1us) fails :negative_limit("saw")
+  expect shop.set_due("gate", day(1)) fails :unknown_job("gate")
+  expect shop.cancel("gate") fails :unknown_job("gate")
+}
