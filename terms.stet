@@ -28,6 +28,56 @@ spec fn Shop.allows(self, kind: ReleaseKind, job: Job) -> Bool {
   }
 }
 
+spec fn Shop.allowed(self, release: Release) -> Bool {
+  @jobs.get(release.job) is some(job)
+    and @allows(release.kind, job)
+    and release.first_stage == job.route.steps[0].stage
+}
+
+// The jobs that left the pool are just those that are listed, once each. No job changed otherwise.
+spec fn released_exactly(
+  releases: [Release],
+  before: Map<Text, Job>,
+  after: Map<Text, Job>,
+) -> Bool {
+  every id: Text {
+    times = releases.count(release => release.job == id)
+    if times == 0 {
+      identical(after.get(id), before.get(id))
+    } else {
+      times == 1
+        and before.get(id) is some(job)
+        and not job.is_released
+        and identical(after.get(id), some(Job { ..job, is_released: true }))
+    }
+  }
+}
+
+// What the releases of one kind add to a stage's load.
+spec fn load_added(
+  jobs: Map<Text, Job>,
+  releases: [Release],
+  kind: ReleaseKind,
+  stage: Str,
+) -> Int {
+  releases.sum(release => if release.kind == kind and jobs.get(release.job) is some(job) {
+    job.contribution(stage)
+  } else {
+    0
+  })
+}
+
+// The stages have only filled up, by these releases, and not past a limit unless they were early.
+spec fn Shop.filled_by(self, releases: [Release], kind: ReleaseKind, start: Shop) -> Bool {
+  every name, stage in @stages {
+    start.stages.get(name) is some(before)
+      and stage.load >= before.load
+      and stage.queue >= before.queue
+      and stage.load - load_added(start.jobs, releases, :early, name)
+        <= if kind == :early { before.load } else { max(before.load, before.limit) }
+  }
+}
+
 // The job would take this stage over its limit, and no other stage further.
 spec fn Shop.is_bottleneck(self, bottleneck: Bottleneck, job: Job) -> Bool {
   needed = job.contribution(bottleneck.stage)
@@ -56,4 +106,18 @@ spec fn Job.is_at(self, stage: Str) -> Bool {
 
 spec fn Job.queued_at(self, stage: Str) -> Int {
   if @is_at(stage) { @route.work_left } else { 0 }
+}
+
+// Filling a stage never makes a release possible.
+proof fn allowed_when_emptier(fuller: Shop, emptier: Shop, kind: ReleaseKind, job: Job) {
+  require fuller.keeps_stage_settings(emptier) and fuller.allows(kind, job)
+  require every name, stage in fuller.stages {
+    emptier.stages.get(name) is some(before)
+      and stage.load >= before.load
+      and stage.queue >= before.queue
+  }
+
+  claim emptier.allows(kind, job)
+
+  prove every name, _ in emptier.stages { fuller.stages.has(name) }
 }

@@ -172,42 +172,64 @@ pub fn Shop.cancel(edit self, id: Str) fails Refusal {
 // still idle is then fed with the most urgent jobs that start there, until it isn't. Returns the
 // releases in the order that they were made.
 pub fn Shop.review(edit self) -> List<Release> {
+  // Apart from what the early releases add, no stage is pushed over its limit, or further over it.
+  claim @keeps_stage_settings(old self)
+  claim every name, stage in @stages {
+    (old @stages).get(name) is some(before)
+      and stage.load - load_added(old @jobs, result, :early, name) <= max(before.load, before.limit)
+  }
+
+  // Each job met the rule for its kind of release, and no job that's left meets either rule.
+  claim every release in result { (old self).allowed(release) }
+  claim every _, job in @jobs { not @allows(:ordinary, job) and not @allows(:early, job) }
+
+  claim released_exactly(result, old @jobs, @jobs)
+
   ordinary = @release_all(:ordinary)
   early = @release_all(:early)
   ordinary + early
 }
 
 fn Shop.release_all(edit self, kind: ReleaseKind) -> List<Release> {
-  // Ordinary releases push no stage over its limit, or further over it.
-  claim every name, stage in @stages {
-    (old @stages).get(name) is some(before)
-      and stage.limit == before.limit
-      and (kind == :early or stage.load <= max(before.load, before.limit))
-  }
+  claim @keeps_stage_settings(old self)
+  claim @filled_by(result, kind, old self)
+  claim every release in result { release.kind == kind and (old self).allowed(release) }
+  claim every _, job in @jobs { not @allows(kind, job) }
+  claim released_exactly(result, old @jobs, @jobs)
 
   // A release only fills stages, so a job that's ruled out at the start needn't be sorted.
-  candidates = @most_urgent_first(job => @may_release(kind, job))
+  candidates = @by_urgency(@jobs.keys().filter(id => @may_release(id, kind)))
   var releases = List<Release>()
-  for id in candidates {
+  for index, id in candidates {
     invariant @keeps_stage_settings(old self)
-    invariant every name, stage in @stages {
-      (old @stages).get(name) is some(before)
-        and (kind == :early or stage.load <= max(before.load, before.limit))
+    invariant @filled_by(releases, kind, old self)
+    invariant released_exactly(releases, old @jobs, @jobs)
+    invariant every release in releases { release.kind == kind and (old self).allowed(release) }
+    invariant every other, waiting in @jobs {
+      if @allows(kind, waiting) { candidates[index..].has(other) }
     }
 
-    if not @may_release(kind, @jobs[id]) { continue }
-    @release(id)
-    releases.push(Release { job: id, first_stage: @jobs[id].route.stage(), kind })
+    if not @may_release(id, kind) { continue }
+    spec job = @jobs[id]
+    spec earlier = releases
+    prove identical((old @jobs).get(id), some(job))
+    prove (old self).allows(kind, job) by { allowed_when_emptier(self, old self, kind, job) }
+    releases.push(@release(id, kind))
+    prove every name: Text {
+      load_added(old @jobs, releases, :early, name)
+        == load_added(old @jobs, earlier, :early, name)
+          + if kind == :early { job.contribution(name) } else { 0 }
+    }
   }
 
   releases
 }
 
-fn Shop.may_release(self, kind: ReleaseKind, job: Job) -> Bool {
-  proved require job.is_released or job.route.done == 0
-  proved require every name, _ in job.route.shares { @stages.has(name) }
-  claim result == @allows(kind, job)
+fn Shop.may_release(self, id: Str, kind: ReleaseKind) -> Bool {
+  require @jobs.has(id)
+  claim result == @allows(kind, @jobs[id])
 
+  job = @jobs[id]
   if job.is_released { return false }
   match kind {
     :ordinary => job.route.shares.all((name, share) => share <= @stages[name].room())
@@ -220,11 +242,14 @@ fn Stage.room(self) -> Int { @limit - @load }
 
 fn Stage.is_idle(self) -> Bool { @feed_at is some(mark) and @queue <= mark }
 
-// Every release goes through here.
-fn Shop.release(edit self, id: Str) {
-  require @jobs.has(id) and not @jobs[id].is_released
+// Every release goes through here, and has to meet the rule for its kind at that moment.
+fn Shop.release(edit self, id: Str, kind: ReleaseKind) -> Release {
+  proved require @jobs.get(id) is some(job) and @allows(kind, job)
   spec released = (old @jobs)[id]
 
+  claim result.job == id
+    and result.kind == kind
+    and result.first_stage == released.route.steps[0].stage
   claim identical(@jobs.get(id), some(Job { ..released, is_released: true }))
   claim @keeps_other_jobs(old self, id)
   claim @keeps_stage_settings(old self)
@@ -238,6 +263,7 @@ fn Shop.release(edit self, id: Str) {
   job.is_released = true
   shift_loads(edit @stages, job.route.shares, 1)
   @stages[job.route.stage()].queue += job.route.work_left
+  Release { job: id, first_stage: job.route.stage(), kind }
 }
 
 // Reports that a job has finished its step at `stage`, which frees the room that the step took.
@@ -387,15 +413,13 @@ fn to_duration(micros: Int) -> Duration {
 }
 
 // The ids of the jobs that haven't been released, most urgent first.
-pub fn Shop.pool(self) -> List<Text> { @most_urgent_first(job => not job.is_released) }
+pub fn Shop.pool(self) -> List<Text> {
+  @by_urgency(@jobs.keys().filter(id => not @jobs[id].is_released))
+}
 
-// The ids of the jobs that pass a test, in order of due date and then of arrival.
-fn Shop.most_urgent_first(self, is_wanted: fn(Job) -> Bool) -> List<Text> {
-  var ranked = List<(Moment, Int, Text)>()
-  for id, job in @jobs {
-    if is_wanted(job) { ranked.push((job.due, job.arrival, id)) }
-  }
+fn Shop.by_urgency(self, take ids: List<Text>) -> List<Text> {
+  claim is_permutation(result, old ids)
 
-  ranked.sort()
-  ranked.map(((_, _, id)) => id)
+  ids.sort_by(id => (@jobs[id].due, @jobs[id].arrival))
+  ids
 }
