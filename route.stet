@@ -32,6 +32,7 @@ pub fn Route.new(take steps: List<Step>) -> Route {
   proved require steps.size > 0 and every step in steps { step.work > 0s }
   proved require steps.sum(step => step.work.micros()) <= max_work
   claim result.steps == old steps and result.done == 0
+  claim result.work_left == result.steps[0].work.micros()
   claim every stage, _ in result.shares {
     any step in result.steps { step.stage == stage }
   }
@@ -65,6 +66,7 @@ pub fn Route.set_work_left(edit self, left: Duration) {
 pub fn Route.advance(edit self) -> Int {
   require not @is_on_last_step()
   claim @steps == old @steps and @done == old @done + 1
+  claim @work_left == @steps[@done].work.micros()
   claim every stage: Text {
     contribution(@steps, old @done, stage) - contribution(@steps, @done, stage)
       == if stage == (old self).stage() { result } else { 0 }

@@ -16,6 +16,12 @@ spec fn Shop.keeps_stage_settings(self, before: Shop) -> Bool {
 
 spec fn Stage.settings(self) -> (Amount, Amount?) { (@limit, @feed_at) }
 
+spec fn Shop.accepts(self, steps: [Step]) -> Bool {
+  steps.size > 0
+    and @booked + steps.sum(step => step.work.micros()) <= max_work
+    and every step in steps { @stages.has(step.stage) and step.work > 0s }
+}
+
 // The rule for each kind of release, in terms of the job's steps.
 spec fn Shop.allows(self, kind: ReleaseKind, job: Job) -> Bool {
   not job.is_released and match kind {

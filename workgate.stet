@@ -83,6 +83,18 @@ pub fn Shop.new() -> Shop { Shop { stages: Map(), jobs: Map(), arrivals: 0, book
 pub fn Shop.add_stage(edit self, name: Str, limit: Duration, feed_at: Duration? = 0s)
     fails Refusal {
   claim if fails { identical(self, old self) }
+  claim succeeds == (not (old @stages).has(name) and limit >= 0s and (feed_at else 0s) >= 0s)
+  claim if succeeds {
+    @stages.get(name) is some(stage)
+      and stage.limit == limit.micros()
+      and if feed_at is some(mark) {
+        stage.feed_at is some(kept) and kept == mark.micros()
+      } else {
+        stage.feed_at is none
+      }
+  }
+
+  claim identical(@jobs, old @jobs)
 
   if @stages.has(name) { fail :duplicate_stage(name) }
   if limit < 0s { fail :negative_limit(name) }
@@ -108,9 +120,10 @@ pub fn Shop.set_limit(edit self, name: Str, limit: Duration) fails Refusal {
 // Puts a job in the pool. Its steps are done in order, and may visit a stage more than once.
 pub fn Shop.add_job(edit self, id: Str, due: Moment, take steps: List<Step>) fails Refusal {
   claim if fails { identical(self, old self) }
+  claim succeeds == (not (old @jobs).has(id) and (old self).accepts(old steps))
   claim if succeeds {
-    not (old @jobs).has(id)
-      and @jobs.get(id) is some(job)
+    @jobs.get(id) is some(job)
+      and not job.is_released
       and job.due == due
       and job.route.steps == old steps
   }
@@ -126,10 +139,7 @@ pub fn Shop.add_job(edit self, id: Str, due: Moment, take steps: List<Step>) fai
 }
 
 fn Shop.check_steps(self, steps: [Step]) fails Refusal {
-  claim succeeds
-    == (steps.size > 0
-      and @booked + steps.sum(step => step.work.micros()) <= max_work
-      and every step in steps { @stages.has(step.stage) and step.work > 0s })
+  claim succeeds == @accepts(steps)
 
   if steps.is_empty() { fail :empty_route }
   var booked = @booked
@@ -320,7 +330,7 @@ fn move_on(edit stages: Map<Text, Stage>, edit job: Job) {
 pub fn Shop.report_work_left(edit self, id: Str, stage: Str, left: Duration) fails Refusal {
   claim if fails { identical(self, old self) }
   claim if succeeds {
-    @jobs.get(id) is some(job) and job.queued_at(stage) == left.micros()
+    @jobs.get(id) is some(job) and job.is_at(stage) and job.route.work_left == left.micros()
   }
 
   claim every name, after in @stages { (old @stages).get(name)?.load == after.load }
@@ -400,6 +410,13 @@ pub fn Shop.job(self, id: Str) -> JobStatus? {
 
 // Returns none if there's no such stage.
 pub fn Shop.stage(self, name: Str) -> StageStatus? {
+  claim (result is not none) == @stages.has(name)
+  claim if result is some(status) {
+    status.limit.micros() == @stages[name].limit
+      and status.load.micros() == @jobs.values().sum(job => job.load_on(name))
+      and status.queue.micros() == @jobs.values().sum(job => job.queued_at(name))
+  }
+
   stage = try @stages.get(name)
   StageStatus {
     limit: to_duration(stage.limit),
@@ -414,6 +431,10 @@ fn to_duration(micros: Int) -> Duration {
 
 // The ids of the jobs that haven't been released, most urgent first.
 pub fn Shop.pool(self) -> List<Text> {
+  claim every id: Text {
+    result.has(id) == (@jobs.get(id) is some(job) and not job.is_released)
+  }
+
   @by_urgency(@jobs.keys().filter(id => not @jobs[id].is_released))
 }
 
