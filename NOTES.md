@@ -24,3 +24,10 @@
 7. A blocked job names a stage that really has no room for it.
 
 ## Other rules
+- A contribution is rounded up to a whole microsecond.
+- Stage names and job ids are any text, compared exactly.
+- A stage that's over its limit blocks only the jobs that visit it.
+- A repeated `finish_step` is refused, unless the job's next step is at the same stage. Then it
+  finishes that step.
+- `report_work_left` takes from 0 to the step's whole work, and may go back up. A report of 0 doesn't
+  finish the step.
