@@ -24,6 +24,7 @@ pub type Route {
   claim @work == @steps.sum(step => step.work.micros()) and 0 < @work <= max_work
   claim every step in @steps { step.work > 0s }
   claim every _, share in @shares { share > 0 }
+  claim @shares.has(@steps[@done].stage)
   claim every stage: Text {
     (@shares.get(stage) else 0) == contribution(@steps, @done, stage)
   }
@@ -94,6 +95,7 @@ fn discounted(work: Duration, index: Size) -> Int {
 // What a job contributes to a stage's load once it has finished `done` of its steps.
 pub spec fn contribution(steps: [Step], done: Int, stage: Str) -> Int {
   claim result >= 0
+  claim result >= counted_at(steps, done, stage)
 
   range_list(done, steps.size).sum(at => counted_at(steps, at, stage))
 }

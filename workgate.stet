@@ -99,6 +99,9 @@ pub fn Shop.add_stage(edit self, name: Str, limit: Duration, feed_at: Duration? 
   if @stages.has(name) { fail :duplicate_stage(name) }
   if limit < 0s { fail :negative_limit(name) }
   if feed_at is some(mark) and mark < 0s { fail :negative_feed_mark(name) }
+
+  // No job can have a new stage on its route, so the stage starts empty.
+  prove every job in @jobs.values() { job.load_on(name) == 0 and job.queued_at(name) == 0 }
   @stages[name] = Stage { limit: limit.micros(), feed_at: feed_at?.micros() }
 }
 
