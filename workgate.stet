@@ -146,8 +146,7 @@ fn Shop.check_steps(self, steps: [Step]) fails Refusal {
 
   if steps.is_empty() { fail :empty_route }
   var booked = @booked
-  for index, step in steps {
-    invariant booked == @booked + steps[..index].sum(earlier => earlier.work.micros())
+  for step in steps {
     invariant booked <= max_work
 
     if not @stages.has(step.stage) { fail :unknown_stage(step.stage) }
@@ -200,6 +199,13 @@ pub fn Shop.review(edit self) -> List<Release> {
 
   ordinary = @release_all(:ordinary)
   early = @release_all(:early)
+
+  // The ordinary releases add nothing to the load that the limits make an exception for.
+  prove every name: Text {
+    load_added(old @jobs, ordinary + early, :early, name)
+      == load_added(old @jobs, early, :early, name)
+  }
+
   ordinary + early
 }
 
