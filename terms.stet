@@ -8,10 +8,19 @@ spec fn Shop.keeps_other_jobs(self, before: Shop, id: Str) -> Bool {
   }
 }
 
-spec fn Shop.keeps_stage_settings(self, before: Shop) -> Bool {
-  every name: Text {
-    @stages.get(name)?.settings() == before.stages.get(name)?.settings()
+spec fn Shop.keeps_other_stages(self, before: Shop, name: Str) -> Bool {
+  every other: Text {
+    other == name or @stages.get(other) == before.stages.get(other)
   }
+}
+
+spec fn Shop.keeps_stage_settings(self, before: Shop) -> Bool {
+  same_settings(@stages, before.stages)
+}
+
+// No stage has come or gone, and each has the limit and the feed mark that it had.
+spec fn same_settings(after: Map<Text, Stage>, before: Map<Text, Stage>) -> Bool {
+  every name: Text { after.get(name)?.settings() == before.get(name)?.settings() }
 }
 
 spec fn Stage.settings(self) -> (Amount, Amount?) { (@limit, @feed_at) }

@@ -73,6 +73,9 @@ pub type Shop {
   }
   claim every _, job in @jobs { job.is_released or job.route.done == 0 }
   claim @booked == @jobs.values().sum(job => job.route.work) and @booked <= max_work
+  // The rule about limits can't be kept by moving a limit, nor a stage made idle by moving its
+  // mark.
+  claim every method except [add_stage, set_limit] { @keeps_stage_settings(old self) }
 
 pub fn Shop.new() -> Shop { Shop { stages: Map(), jobs: Map(), arrivals: 0, booked: 0 } }
 
@@ -94,6 +97,7 @@ pub fn Shop.add_stage(edit self, name: Str, limit: Duration, feed_at: Duration? 
       }
   }
 
+  claim @keeps_other_stages(old self, name)
   claim identical(@jobs, old @jobs)
 
   if @stages.has(name) { fail :duplicate_stage(name) }
@@ -109,10 +113,13 @@ pub fn Shop.add_stage(edit self, name: Str, limit: Duration, feed_at: Duration? 
 pub fn Shop.set_limit(edit self, name: Str, limit: Duration) fails Refusal {
   claim succeeds == ((old @stages).has(name) and limit >= 0s)
   claim if succeeds {
-    @stages.get(name) is some(stage) and stage.limit == limit.micros()
+    @stages.get(name) is some(stage)
+      and stage.limit == limit.micros()
+      and stage.feed_at == (old @stages)[name].feed_at
   }
 
   claim if fails { identical(self, old self) }
+  claim @keeps_other_stages(old self, name)
   claim identical(@jobs, old @jobs)
 
   edit stage = @stages.get(name) else fail :unknown_stage(name)
@@ -185,7 +192,6 @@ pub fn Shop.cancel(edit self, id: Str) fails Refusal {
 // releases in the order that they were made.
 pub fn Shop.review(edit self) -> List<Release> {
   // Apart from what the early releases add, no stage is pushed over its limit, or further over it.
-  claim @keeps_stage_settings(old self)
   claim every name, stage in @stages {
     (old @stages).get(name) is some(before)
       and stage.load - load_added(old @jobs, result, :early, name) <= max(before.load, before.limit)
@@ -210,7 +216,6 @@ pub fn Shop.review(edit self) -> List<Release> {
 }
 
 fn Shop.release_all(edit self, kind: ReleaseKind) -> List<Release> {
-  claim @keeps_stage_settings(old self)
   claim @filled_by(result, kind, old self)
   claim every release in result { release.kind == kind and (old self).allowed(release) }
   claim every _, job in @jobs { not @allows(kind, job) }
@@ -271,7 +276,6 @@ fn Shop.release(edit self, id: Str, kind: ReleaseKind) -> Release {
     and result.first_stage == released.route.steps[0].stage
   claim identical(@jobs.get(id), some(Job { ..released, is_released: true }))
   claim @keeps_other_jobs(old self, id)
-  claim @keeps_stage_settings(old self)
   claim every name, stage in @stages {
     (old @stages).get(name) is some(before)
       and stage.load == before.load + released.contribution(name)
@@ -321,7 +325,7 @@ fn move_on(edit stages: Map<Text, Stage>, edit job: Job) {
   claim job.is_released
     and job.route.steps == old job.route.steps
     and job.route.done == old job.route.done + 1
-  claim every name: Text { stages.has(name) == (old stages).has(name) }
+  claim same_settings(stages, old stages)
   claim every name, stage in stages {
     (old stages).get(name) is some(before)
       and stage.load - job.load_on(name) == before.load - (old job).load_on(name)
@@ -375,11 +379,11 @@ fn Shop.remove(edit self, id: Str) {
 
 // Adds a job's shares to the stages' loads if sign is 1, and takes them off if it's -1.
 fn shift_loads(edit stages: Map<Text, Stage>, shares: Map<Text, Int>, sign: Int) {
-  claim every name: Text { stages.has(name) == (old stages).has(name) }
+  claim same_settings(stages, old stages)
   claim every name, stage in stages {
     (old stages).get(name) is some(before)
       and stage.load == before.load + sign * (shares.get(name) else 0)
-      and stage == Stage { ..before, load: stage.load }
+      and stage.queue == before.queue
   }
 
   for name, share in shares {

@@ -10,6 +10,17 @@ test "a lower limit calls no job back, and a higher one lets more out" {
   expect review(edit shop) == ["b"]
 }
 
+test "a new limit leaves the stage's feed mark as it was" {
+  var shop = metal_shop()
+  limit = each(0h, 101h, 1_000_000h)
+  shop.add_stage("kiln", limit: 1h, feed_at: 2h)
+  shop.set_limit("kiln", limit)
+  for id in ["a", "b"] { shop.add_job(id, day(1), steps([("kiln", limit + 3h)])) }
+  expect review(edit shop) == ["a!"]
+  shop.report_work_left("a", "kiln", 2h)
+  expect review(edit shop) == ["b!"]
+}
+
 test "a new due date moves a job in the pool, and a tie still goes by arrival" {
   var shop = metal_shop()
   for (id, due) in [("a", 9), ("b", 1), ("c", 2)] {
