@@ -119,6 +119,11 @@ spec fn Job.is_at(self, stage: Str) -> Bool {
   @is_released and @route.steps.get(@route.done) is some(step) and step.stage == stage
 }
 
+// This is the same job on the same route, and differs only in how far along it is.
+spec fn Job.is_progress_of(self, before: Job) -> Bool {
+  identical(self, Job { ..before, route: @route }) and @route.steps == before.route.steps
+}
+
 spec fn Job.queued_at(self, stage: Str) -> Int {
   if @is_at(stage) { @route.work_left } else { 0 }
 }

@@ -76,6 +76,16 @@ pub type Shop {
   // The rule about limits can't be kept by moving a limit, nor a stage made idle by moving its
   // mark.
   claim every method except [add_stage, set_limit] { @keeps_stage_settings(old self) }
+  // Only a review releases a job, and nothing puts one back in the pool to be released again.
+  claim every pub method except [review] {
+    every id, job in @jobs {
+      job.is_released == ((old @jobs).get(id)?.is_released else false)
+    }
+  }
+  // A job isn't lost, and leaves only by being finished or canceled.
+  claim every pub method except [finish_step, cancel] {
+    every id, _ in old @jobs { @jobs.has(id) }
+  }
 
 pub fn Shop.new() -> Shop { Shop { stages: Map(), jobs: Map(), arrivals: 0, booked: 0 } }
 
@@ -298,9 +308,9 @@ pub fn Shop.finish_step(edit self, id: Str, stage: Str) -> ignorable Text? fails
     if before.route.steps.get(before.route.done + 1) is some(next) {
       result == next.stage
         and @jobs.get(id) is some(job)
-        and job.is_released
-        and job.route.steps == before.route.steps
+        and job.is_progress_of(before)
         and job.route.done == before.route.done + 1
+        and job.route.work_left == next.work.micros()
     } else {
       result is none and not @jobs.has(id)
     }
@@ -322,9 +332,8 @@ pub fn Shop.finish_step(edit self, id: Str, stage: Str) -> ignorable Text? fails
 // Takes a released job from its current stage to its next.
 fn move_on(edit stages: Map<Text, Stage>, edit job: Job) {
   require job.is_released
-  claim job.is_released
-    and job.route.steps == old job.route.steps
-    and job.route.done == old job.route.done + 1
+  claim job.is_progress_of(old job) and job.route.done == old job.route.done + 1
+  claim job.route.work_left == job.route.steps[job.route.done].work.micros()
   claim same_settings(stages, old stages)
   claim every name, stage in stages {
     (old stages).get(name) is some(before)
@@ -341,9 +350,16 @@ fn move_on(edit stages: Map<Text, Stage>, edit job: Job) {
 // Reports how much work is left of a job's step at `stage`, so that a review can tell that the
 // stage is about to go idle. The step counts in full toward the load until it's finished.
 pub fn Shop.report_work_left(edit self, id: Str, stage: Str, left: Duration) fails Refusal {
+  claim succeeds
+    == ((old @jobs).get(id) is some(job)
+      and job.is_at(stage)
+      and 0s <= left <= job.route.steps[job.route.done].work)
   claim if fails { identical(self, old self) }
-  claim if succeeds {
-    @jobs.get(id) is some(job) and job.is_at(stage) and job.route.work_left == left.micros()
+  claim if succeeds and (old @jobs).get(id) is some(before) {
+    @jobs.get(id) is some(job)
+      and job.is_progress_of(before)
+      and job.route.done == before.route.done
+      and job.route.work_left == left.micros()
   }
 
   claim every name, after in @stages { (old @stages).get(name)?.load == after.load }

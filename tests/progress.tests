@@ -75,3 +75,13 @@ test "the work left is from none to all of the current step's" {
     expect shop.stage("saw")?.queue == left
   }
 }
+
+test "a step of any length takes a report of all of its work" {
+  var shop = metal_shop()
+  work = each(1us, 25h, (1 << 60) * 1us)
+  shop.add_job("cask", day(1), steps([("saw", work)]))
+  _ = shop.review()
+  shop.report_work_left("cask", "saw", 0s)
+  shop.report_work_left("cask", "saw", work)
+  expect shop.stage("saw")?.queue == work
+}
