@@ -107,6 +107,22 @@ spec fn Shop.is_bottleneck(self, bottleneck: Bottleneck, job: Job) -> Bool {
     }
 }
 
+// Each of these jobs is more urgent than all that come after it, so none is listed twice.
+spec fn Shop.is_in_order(self, ids: [Text]) -> Bool {
+  every first in 0..ids.size {
+    every second in first + 1..ids.size {
+      @jobs.get(ids[first]) is some(job)
+        and @jobs.get(ids[second]) is some(rival)
+        and job.outranks(rival)
+    }
+  }
+}
+
+// Whether this job is the more urgent of the two.
+spec fn Job.outranks(self, rival: Job) -> Bool {
+  @due < rival.due or (@due == rival.due and @arrival < rival.arrival)
+}
+
 spec fn Job.contribution(self, stage: Str) -> Int {
   route.contribution(@route.steps, @route.done, stage)
 }

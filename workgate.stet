@@ -59,6 +59,7 @@ type Job { due: Moment, arrival: Int, route: Route, is_released: Bool = false }
 pub type Shop {
   stages: Map<Text, Stage>,
   jobs: Map<Text, Job>,
+  // How many jobs have ever been added. It numbers them, to break ties between due dates.
   arrivals: Int,
   // The work of all the jobs, with no discount. Keeping this in range keeps every load in range.
   booked: Int,
@@ -73,6 +74,11 @@ pub type Shop {
   }
   claim every _, job in @jobs { job.is_released or job.route.done == 0 }
   claim @booked == @jobs.values().sum(job => job.route.work) and @booked <= max_work
+  // No two jobs are equally urgent, and the next one to arrive loses a tie with any that's here.
+  claim every id, job in @jobs {
+    every other, rival in @jobs { other == id or rival.arrival != job.arrival }
+  }
+  claim every _, job in @jobs { job.arrival < @arrivals }
   // The rule about limits can't be kept by moving a limit, nor a stage made idle by moving its
   // mark.
   claim every method except [add_stage, set_limit] { @keeps_stage_settings(old self) }
@@ -80,6 +86,16 @@ pub type Shop {
   claim every pub method except [review] {
     every id, job in @jobs {
       job.is_released == ((old @jobs).get(id)?.is_released else false)
+    }
+  }
+  // A job keeps its place in the order of arrival, and a new one comes after all the others.
+  claim every pub method {
+    every id, job in @jobs {
+      if (old @jobs).get(id) is some(before) {
+        job.arrival == before.arrival
+      } else {
+        every _, earlier in old @jobs { earlier.arrival < job.arrival }
+      }
     }
   }
   // A job isn't lost, and leaves only by being finished or canceled.
@@ -464,11 +480,19 @@ pub fn Shop.pool(self) -> List<Text> {
     result.has(id) == (@jobs.get(id) is some(job) and not job.is_released)
   }
 
+  claim @is_in_order(result)
+
   @by_urgency(@jobs.keys().filter(id => not @jobs[id].is_released))
 }
 
 fn Shop.by_urgency(self, take ids: List<Text>) -> List<Text> {
+  proved require every id in ids { @jobs.has(id) }
+  proved require every at, id in ids {
+    every later in at + 1..ids.size { ids[later] != id }
+  }
+
   claim is_permutation(result, old ids)
+  claim @is_in_order(result)
 
   ids.sort_by(id => (@jobs[id].due, @jobs[id].arrival))
   ids

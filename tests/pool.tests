@@ -9,6 +9,19 @@ test "the pool is in order of due date, and then of arrival" {
   expect shop.pool() == ["overdue", "z", "a", "far"]
 }
 
+test "in a large pool, a tie still goes by arrival after jobs have left and come back" {
+  var shop = metal_shop(), expected = List.filled_by(1000, number => "{number}")
+  for id in expected { shop.add_job(id, day(1), steps([("saw", 1h)])) }
+  for id in ["0", "500", "999", "1"] {
+    shop.cancel(id)
+    shop.add_job(id, day(1), steps([("saw", 1h)]))
+    expected.retain(other => other != id)
+    expected.push(id)
+  }
+
+  expect shop.pool() == expected
+}
+
 test "a bad stage is refused" {
   var shop = metal_shop()
   expect shop.add_stage("saw", 1h) fails :duplicate_stage("saw")
