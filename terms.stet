@@ -43,6 +43,10 @@ spec fn Shop.allows(self, kind: ReleaseKind, job: Job) -> Bool {
   }
 }
 
+spec fn Shop.allows_none(self, kind: ReleaseKind) -> Bool {
+  every _, job in @jobs { not @allows(kind, job) }
+}
+
 spec fn Shop.allowed(self, release: Release) -> Bool {
   @jobs.get(release.job) is some(job)
     and @allows(release.kind, job)

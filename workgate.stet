@@ -225,7 +225,7 @@ pub fn Shop.review(edit self) -> List<Release> {
 
   // Each job met the rule for its kind of release, and no job that's left meets either rule.
   claim every release in result { (old self).allowed(release) }
-  claim every _, job in @jobs { not @allows(:ordinary, job) and not @allows(:early, job) }
+  claim @allows_none(:ordinary) and @allows_none(:early)
 
   claim released_exactly(result, old @jobs, @jobs)
 
@@ -242,9 +242,10 @@ pub fn Shop.review(edit self) -> List<Release> {
 }
 
 fn Shop.release_all(edit self, kind: ReleaseKind) -> List<Release> {
+  proved require kind == :ordinary or @allows_none(:ordinary)
   claim @filled_by(result, kind, old self)
   claim every release in result { release.kind == kind and (old self).allowed(release) }
-  claim every _, job in @jobs { not @allows(kind, job) }
+  claim @allows_none(kind) and @allows_none(:ordinary)
   claim released_exactly(result, old @jobs, @jobs)
 
   // A release only fills stages, so a job that's ruled out at the start needn't be sorted.
@@ -255,6 +256,8 @@ fn Shop.release_all(edit self, kind: ReleaseKind) -> List<Release> {
     invariant @filled_by(releases, kind, old self)
     invariant released_exactly(releases, old @jobs, @jobs)
     invariant every release in releases { release.kind == kind and (old self).allowed(release) }
+    invariant kind == :ordinary or @allows_none(:ordinary)
+    invariant @is_in_order(candidates)
     invariant every other, waiting in @jobs {
       if @allows(kind, waiting) { candidates[index..].has(other) }
     }
@@ -292,9 +295,14 @@ fn Stage.room(self) -> Int { @limit - @load }
 
 fn Stage.is_idle(self) -> Bool { @feed_at is some(mark) and @queue <= mark }
 
-// Every release goes through here, and has to meet the rule for its kind at that moment.
+// Every release goes through here, and has to be the one that's next at that moment.
 fn Shop.release(edit self, id: Str, kind: ReleaseKind) -> Release {
   proved require @jobs.get(id) is some(job) and @allows(kind, job)
+  proved require every _, rival in @jobs {
+    not (@allows(kind, rival) and rival.outranks(@jobs[id]))
+  }
+
+  proved require kind == :ordinary or @allows_none(:ordinary)
   spec released = (old @jobs)[id]
 
   claim result.job == id
