@@ -47,6 +47,86 @@ spec fn Shop.allows_none(self, kind: ReleaseKind) -> Bool {
   every _, job in @jobs { not @allows(kind, job) }
 }
 
+// The job meets the rule for this kind of release, and no more urgent job does. Nothing goes early
+// while any job fits, so a job that fits is never marked early.
+spec fn Shop.is_next(self, id: Str, kind: ReleaseKind) -> Bool {
+  @jobs.get(id) is some(job)
+    and @allows(kind, job)
+    and (kind == :ordinary or @allows_none(:ordinary))
+    and every _, rival in @jobs { not (@allows(kind, rival) and rival.outranks(job)) }
+}
+
+// Each release is the one that's next once those before it have been made.
+spec fn Shop.is_in_turn(self, releases: [Release]) -> Bool {
+  every at, release in releases { @is_next_after(releases[..at], release) }
+}
+
+// This is what `is_next` would say once the earlier releases had been made.
+spec fn Shop.is_next_after(self, earlier: [Release], release: Release) -> Bool {
+  @jobs.get(release.job) is some(job)
+    and release.first_stage == job.route.steps[0].stage
+    and @allows_after(earlier, release.kind, release.job)
+    and every id, rival in @jobs {
+      not (@allows_after(earlier, release.kind, id) and rival.outranks(job))
+        and not (@allows_after(earlier, :ordinary, id) and release.kind == :early)
+    }
+}
+
+// This is what `allows` would say once the earlier releases had been made.
+spec fn Shop.allows_after(self, earlier: [Release], kind: ReleaseKind, id: Str) -> Bool {
+  @jobs.get(id) is some(job)
+    and not job.is_released
+    and earlier.count(release => release.job == id) == 0
+    and match kind {
+      :ordinary => every name, stage in @stages {
+        job.contribution(name) == 0
+          or stage.load + @load_from(earlier, name) + job.contribution(name) <= stage.limit
+      }
+      :early => @stages.get(job.route.steps[0].stage) is some(first)
+        and first.feed_at is some(mark)
+        and first.queue + @queue_from(earlier, job.route.steps[0].stage) <= mark
+    }
+}
+
+// What these releases would add to a stage's load.
+spec fn Shop.load_from(self, releases: [Release], stage: Str) -> Int {
+  claim result >= 0
+
+  releases.sum(release => if @jobs.get(release.job) is some(job) {
+    job.contribution(stage)
+  } else {
+    0
+  })
+}
+
+// What these releases would add to a stage's queue.
+spec fn Shop.queue_from(self, releases: [Release], stage: Str) -> Int {
+  claim result >= 0
+
+  releases.sum(release => if @jobs.get(release.job) is some(job) {
+    job.first_work_at(stage)
+  } else {
+    0
+  })
+}
+
+// These releases are in turn, and making them takes this shop to `end`.
+spec fn Shop.leads_to(self, releases: [Release], end: Shop) -> Bool {
+  opaque
+  @is_in_turn(releases) and end.follows(self, releases)
+}
+
+// This is the shop that `start` becomes by making these releases, and no other change.
+spec fn Shop.follows(self, start: Shop, releases: [Release]) -> Bool {
+  released_exactly(releases, start.jobs, @jobs)
+    and @keeps_stage_settings(start)
+    and every name, stage in @stages {
+      start.stages.get(name) is some(before)
+        and stage.load == before.load + start.load_from(releases, name)
+        and stage.queue == before.queue + start.queue_from(releases, name)
+    }
+}
+
 spec fn Shop.allowed(self, release: Release) -> Bool {
   @jobs.get(release.job) is some(job)
     and @allows(release.kind, job)
@@ -84,17 +164,6 @@ spec fn load_added(
   } else {
     0
   })
-}
-
-// The stages have only filled up, by these releases, and not past a limit unless they were early.
-spec fn Shop.filled_by(self, releases: [Release], kind: ReleaseKind, start: Shop) -> Bool {
-  every name, stage in @stages {
-    start.stages.get(name) is some(before)
-      and stage.load >= before.load
-      and stage.queue >= before.queue
-      and stage.load - load_added(start.jobs, releases, :early, name)
-        <= if kind == :early { before.load } else { max(before.load, before.limit) }
-  }
 }
 
 // The job would take this stage over its limit, and no other stage further.
@@ -144,20 +213,14 @@ spec fn Job.is_progress_of(self, before: Job) -> Bool {
   identical(self, Job { ..before, route: @route }) and @route.steps == before.route.steps
 }
 
-spec fn Job.queued_at(self, stage: Str) -> Int {
-  if @is_at(stage) { @route.work_left } else { 0 }
+// What the job adds to a stage's queue when it's released.
+spec fn Job.first_work_at(self, stage: Str) -> Int {
+  claim result >= 0
+
+  first = @route.steps[0]
+  if first.stage == stage { first.work.micros() } else { 0 }
 }
 
-// Filling a stage never makes a release possible.
-proof fn allowed_when_emptier(fuller: Shop, emptier: Shop, kind: ReleaseKind, job: Job) {
-  require fuller.keeps_stage_settings(emptier) and fuller.allows(kind, job)
-  require every name, stage in fuller.stages {
-    emptier.stages.get(name) is some(before)
-      and stage.load >= before.load
-      and stage.queue >= before.queue
-  }
-
-  claim emptier.allows(kind, job)
-
-  prove every name, _ in emptier.stages { fuller.stages.has(name) }
+spec fn Job.queued_at(self, stage: Str) -> Int {
+  if @is_at(stage) { @route.work_left } else { 0 }
 }

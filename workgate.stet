@@ -3,7 +3,7 @@
 
 pub module
 
-part terms
+part terms, lemmas
 
 import ./refusal
 import ./route { Route, max_work }
@@ -72,7 +72,11 @@ pub type Shop {
   claim every name, stage in @stages {
     stage.queue == @jobs.values().sum(job => job.queued_at(name))
   }
-  claim every _, job in @jobs { job.is_released or job.route.done == 0 }
+  // No work is done on a job while it's in the pool.
+  claim every _, job in @jobs {
+    job.is_released
+      or (job.route.done == 0 and job.route.work_left == job.route.steps[0].work.micros())
+  }
   claim @booked == @jobs.values().sum(job => job.route.work) and @booked <= max_work
   // No two jobs are equally urgent, and the next one to arrive loses a tie with any that's here.
   claim every id, job in @jobs {
@@ -229,33 +233,27 @@ pub fn Shop.review(edit self) -> List<Release> {
 
   claim released_exactly(result, old @jobs, @jobs)
 
+  // Each release in the list is the one that was next, given those that are listed before it.
+  claim (old self).is_in_turn(result)
+
   ordinary = @release_all(:ordinary)
+  spec filled = self
   early = @release_all(:early)
-
-  // The ordinary releases add nothing to the load that the limits make an exception for.
-  prove every name: Text {
-    load_added(old @jobs, ordinary + early, :early, name)
-      == load_added(old @jobs, early, :early, name)
-  }
-
+  proof turns_join(old self, ordinary, filled, early, self)
+  proof turns_keep_the_rules(old self, ordinary + early, self)
   ordinary + early
 }
 
 fn Shop.release_all(edit self, kind: ReleaseKind) -> List<Release> {
   proved require kind == :ordinary or @allows_none(:ordinary)
-  claim @filled_by(result, kind, old self)
-  claim every release in result { release.kind == kind and (old self).allowed(release) }
+  claim (old self).leads_to(result, self)
   claim @allows_none(kind) and @allows_none(:ordinary)
-  claim released_exactly(result, old @jobs, @jobs)
 
   // A release only fills stages, so a job that's ruled out at the start needn't be sorted.
   candidates = @by_urgency(@jobs.keys().filter(id => @may_release(id, kind)))
   var releases = List<Release>()
   for index, id in candidates {
-    invariant @keeps_stage_settings(old self)
-    invariant @filled_by(releases, kind, old self)
-    invariant released_exactly(releases, old @jobs, @jobs)
-    invariant every release in releases { release.kind == kind and (old self).allowed(release) }
+    invariant (old self).leads_to(releases, self)
     invariant kind == :ordinary or @allows_none(:ordinary)
     invariant @is_in_order(candidates)
     invariant every other, waiting in @jobs {
@@ -263,16 +261,12 @@ fn Shop.release_all(edit self, kind: ReleaseKind) -> List<Release> {
     }
 
     if not @may_release(id, kind) { continue }
-    spec job = @jobs[id]
-    spec earlier = releases
-    prove identical((old @jobs).get(id), some(job))
-    prove (old self).allows(kind, job) by { allowed_when_emptier(self, old self, kind, job) }
-    releases.push(@release(id, kind))
-    prove every name: Text {
-      load_added(old @jobs, releases, :early, name)
-        == load_added(old @jobs, earlier, :early, name)
-          + if kind == :early { job.contribution(name) } else { 0 }
-    }
+    spec before = self
+    release = @release(id, kind)
+    proof turns_join(old self, releases, before, [release], self)
+    proof nothing_newly_allowed(before, [release], self, kind)
+    proof nothing_newly_allowed(before, [release], self, :ordinary)
+    releases.push(release)
   }
 
   releases
@@ -297,24 +291,13 @@ fn Stage.is_idle(self) -> Bool { @feed_at is some(mark) and @queue <= mark }
 
 // Every release goes through here, and has to be the one that's next at that moment.
 fn Shop.release(edit self, id: Str, kind: ReleaseKind) -> Release {
-  proved require @jobs.get(id) is some(job) and @allows(kind, job)
-  proved require every _, rival in @jobs {
-    not (@allows(kind, rival) and rival.outranks(@jobs[id]))
-  }
-
-  proved require kind == :ordinary or @allows_none(:ordinary)
+  proved require @is_next(id, kind)
   spec released = (old @jobs)[id]
 
-  claim result.job == id
-    and result.kind == kind
-    and result.first_stage == released.route.steps[0].stage
+  claim result.job == id and result.kind == kind
   claim identical(@jobs.get(id), some(Job { ..released, is_released: true }))
   claim @keeps_other_jobs(old self, id)
-  claim every name, stage in @stages {
-    (old @stages).get(name) is some(before)
-      and stage.load == before.load + released.contribution(name)
-      and stage.queue >= before.queue
-  }
+  claim (old self).leads_to([result], self) by { one_turn(old self, result, self) }
 
   edit job = @jobs[id]
   job.is_released = true

@@ -1,0 +1,179 @@
+// The lemmas that the proofs in workgate.stet use. None of this is compiled.
+
+part of workgate
+
+// Releases that are in turn keep the rules in the spec.
+proof fn turns_keep_the_rules(start: Shop, releases: [Release], end: Shop) {
+  require start.leads_to(releases, end)
+  claim start.is_in_turn(releases) and released_exactly(releases, start.jobs, end.jobs)
+  claim every release in releases { start.allowed(release) }
+  claim every name, stage in end.stages {
+    start.stages.get(name) is some(before)
+      and stage.load - load_added(start.jobs, releases, :early, name)
+        <= max(before.load, before.limit)
+  } by {
+    turns_keep_a_limit(start, releases, name)
+  }
+
+  prove start.is_in_turn(releases) and end.follows(start, releases)
+}
+
+proof fn turns_keep_a_limit(start: Shop, releases: [Release], name: Str) {
+  require start.is_in_turn(releases) and start.stages.has(name)
+
+  spec stage = start.stages[name]
+  claim stage.load
+      + start.load_from(releases, name)
+      - load_added(start.jobs, releases, :early, name)
+    <= max(stage.load, stage.limit)
+
+  if releases.last() is some(last) {
+    earlier = releases[..releases.size - 1]
+    prove every at in 0..earlier.size { earlier[..at] == releases[..at] }
+    turns_keep_a_limit(start, earlier, name)
+    prove start.is_next_after(earlier, last)
+    prove releases == earlier + [last]
+    prove load_added(start.jobs, earlier, :early, name) >= 0
+  }
+}
+
+// Making a release never makes another possible.
+proof fn nothing_newly_allowed(start: Shop, releases: [Release], end: Shop, kind: ReleaseKind) {
+  require start.leads_to(releases, end)
+  claim every id, job in end.jobs {
+    if end.allows(kind, job) {
+      identical(start.jobs.get(id), some(job)) and start.allows(kind, job)
+    }
+  }
+
+  prove end.follows(start, releases)
+  prove every name, _ in start.stages { end.stages.has(name) }
+}
+
+proof fn one_turn(start: Shop, release: Release, end: Shop) {
+  require start.is_next(release.job, release.kind)
+
+  spec job = start.jobs[release.job]
+
+  require release.first_stage == job.route.steps[0].stage
+  require identical(end.jobs.get(release.job), some(Job { ..job, is_released: true }))
+  require end.keeps_other_jobs(start, release.job) and end.keeps_stage_settings(start)
+  require every name, stage in end.stages {
+    start.stages.get(name) is some(before)
+      and stage.load == before.load + job.contribution(name)
+      and stage.queue == before.queue + job.first_work_at(name)
+  }
+
+  claim start.leads_to([release], end)
+
+  prove start.is_next_after([], release)
+  prove start.is_in_turn([release])
+  prove released_exactly([release], start.jobs, end.jobs)
+  prove end.follows(start, [release])
+}
+
+// The releases that a shop makes next carry on from those that led to it.
+proof fn turns_join(start: Shop, earlier: [Release], now: Shop, later: [Release], end: Shop) {
+  require start.leads_to(earlier, now) and now.leads_to(later, end)
+  claim start.leads_to(earlier + later, end)
+
+  prove now.follows(start, earlier) and start.is_in_turn(earlier)
+  prove end.follows(now, later) and now.is_in_turn(later)
+
+  order_carries_on(start, earlier, now, later)
+  changes_carry_on(start, earlier, now, later, end)
+}
+
+proof fn changes_carry_on(start: Shop, earlier: [Release], now: Shop, later: [Release], end: Shop) {
+  require now.follows(start, earlier) and end.follows(now, later)
+  claim end.follows(start, earlier + later)
+
+  prove released_exactly(earlier + later, start.jobs, end.jobs)
+  prove every name, stage in end.stages {
+    start.stages.get(name) is some(before)
+      and stage.load == before.load + start.load_from(earlier + later, name)
+      and stage.queue == before.queue + start.queue_from(earlier + later, name)
+  } by {
+    additions_carry_on(start, earlier, now, later, name)
+  }
+}
+
+proof fn order_carries_on(start: Shop, earlier: [Release], now: Shop, later: [Release]) {
+  require now.follows(start, earlier) and start.is_in_turn(earlier) and now.is_in_turn(later)
+  claim start.is_in_turn(earlier + later)
+
+  prove every at, release in earlier + later {
+    start.is_next_after((earlier + later)[..at], release)
+  } by {
+    if at < earlier.size {
+      prove (earlier + later)[..at] == earlier[..at]
+    } else {
+      prove (earlier + later)[..at] == earlier + later[..at - earlier.size]
+      next_carries_on(start, earlier, now, later[..at - earlier.size], release)
+    }
+  }
+}
+
+proof fn next_carries_on(
+  start: Shop,
+  earlier: [Release],
+  now: Shop,
+  later: [Release],
+  release: Release,
+) {
+  require now.follows(start, earlier) and now.is_next_after(later, release)
+  claim start.is_next_after(earlier + later, release)
+
+  prove every id: Text {
+    start.allows_after(earlier + later, release.kind, id)
+      == now.allows_after(later, release.kind, id)
+  } by {
+    rule_carries_on(start, earlier, now, later, release.kind, id)
+  }
+
+  prove every id: Text {
+    start.allows_after(earlier + later, :ordinary, id) == now.allows_after(later, :ordinary, id)
+  } by {
+    rule_carries_on(start, earlier, now, later, :ordinary, id)
+  }
+}
+
+proof fn rule_carries_on(
+  start: Shop,
+  earlier: [Release],
+  now: Shop,
+  later: [Release],
+  kind: ReleaseKind,
+  id: Str,
+) {
+  require now.follows(start, earlier)
+  claim start.allows_after(earlier + later, kind, id) == now.allows_after(later, kind, id)
+
+  prove every name: Text {
+    start.load_from(earlier + later, name)
+        == start.load_from(earlier, name) + now.load_from(later, name)
+      and start.queue_from(earlier + later, name)
+        == start.queue_from(earlier, name) + now.queue_from(later, name)
+  } by {
+    additions_carry_on(start, earlier, now, later, name)
+  }
+
+  prove every name, _ in start.stages { now.stages.has(name) }
+}
+
+proof fn additions_carry_on(
+  start: Shop,
+  earlier: [Release],
+  now: Shop,
+  later: [Release],
+  name: Str,
+) {
+  require released_exactly(earlier, start.jobs, now.jobs)
+  claim start.load_from(earlier + later, name)
+    == start.load_from(earlier, name) + now.load_from(later, name)
+  claim start.queue_from(earlier + later, name)
+    == start.queue_from(earlier, name) + now.queue_from(later, name)
+
+  prove start.load_from(later, name) == now.load_from(later, name)
+  prove start.queue_from(later, name) == now.queue_from(later, name)
+}
