@@ -37,6 +37,55 @@ proof fn turns_keep_a_limit(start: Shop, releases: [Release], name: Str) {
   }
 }
 
+proof fn early_overloads(start: Shop, releases: [Release], end: Shop, release: Release) {
+  require start.leads_to(releases, end) and releases.has(release)
+  claim end.jobs.has(release.job)
+  claim if release.kind == :early { end.is_overloaded_by(end.jobs[release.job]) }
+
+  prove start.is_in_turn(releases) and end.follows(start, releases)
+
+  if releases.find(release) is some(at) and release.kind == :early {
+    prove start.is_next_after(releases[..at], release)
+    job = start.jobs[release.job]
+    prove not start.allows_after(releases[..at], :ordinary, release.job)
+    prove releases == releases[..at] + [release] + releases[at + 1..]
+    prove every name: Text {
+      start.load_from(releases, name)
+        == start.load_from(releases[..at], name)
+          + job.contribution(name)
+          + start.load_from(releases[at + 1..], name)
+    }
+
+    prove every name, _ in start.stages { end.stages.has(name) }
+    prove end.is_overloaded_by(job)
+  }
+}
+
+proof fn nobody_jumps(start: Shop, releases: [Release], end: Shop, release: Release) {
+  require start.leads_to(releases, end) and releases.has(release)
+  claim end.jobs.has(release.job)
+  claim every _, waiting in end.jobs {
+    not end.jobs[release.job].jumps_ahead_of(waiting, release.kind)
+  }
+
+  prove start.is_in_turn(releases) and end.follows(start, releases)
+
+  if releases.find(release) is some(at) {
+    prove start.is_next_after(releases[..at], release)
+    prove every id, waiting in end.jobs {
+      waiting.is_released
+        or (identical(start.jobs.get(id), some(waiting))
+          and releases[..at].count(other => other.job == id) == 0)
+    }
+
+    prove every id, waiting in end.jobs {
+      if end.jobs[release.job].jumps_ahead_of(waiting, release.kind) {
+        start.allows_after(releases[..at], release.kind, id)
+      }
+    }
+  }
+}
+
 // Making a release never makes another possible.
 proof fn nothing_newly_allowed(start: Shop, releases: [Release], end: Shop, kind: ReleaseKind) {
   require start.leads_to(releases, end)

@@ -166,6 +166,19 @@ spec fn load_added(
   })
 }
 
+spec fn Shop.is_overloaded_by(self, job: Job) -> Bool {
+  any name, stage in @stages { job.contribution(name) > 0 and stage.load > stage.limit }
+}
+
+// The rival is more urgent and still waits, though it could have gone in this job's place: it needs
+// no more room at any stage, or it starts at the stage that was fed.
+spec fn Job.jumps_ahead_of(self, rival: Job, kind: ReleaseKind) -> Bool {
+  not rival.is_released and rival.outranks(self) and match kind {
+    :ordinary => every stage: Text { rival.contribution(stage) <= @contribution(stage) }
+    :early => rival.route.steps[0].stage == @route.steps[0].stage
+  }
+}
+
 // The job would take this stage over its limit, and no other stage further.
 spec fn Shop.is_bottleneck(self, bottleneck: Bottleneck, job: Job) -> Bool {
   needed = job.contribution(bottleneck.stage)

@@ -236,6 +236,20 @@ pub fn Shop.review(edit self) -> List<Release> {
   // Each release in the list is the one that was next, given those that are listed before it.
   claim (old self).is_in_turn(result)
 
+  // The mark is no false alarm: a job that has it leaves a stage on its route over its limit.
+  claim every release in result {
+    if release.kind == :early { @is_overloaded_by(@jobs[release.job]) }
+  } by {
+    early_overloads(old self, result, self, release)
+  }
+
+  // Nobody jumps the queue: a job is never left waiting for one that's less urgent and no easier.
+  claim every release in result {
+    every _, waiting in @jobs { not @jobs[release.job].jumps_ahead_of(waiting, release.kind) }
+  } by {
+    nobody_jumps(old self, result, self, release)
+  }
+
   ordinary = @release_all(:ordinary)
   spec filled = self
   early = @release_all(:early)
