@@ -226,3 +226,24 @@ proof fn additions_carry_on(
   prove start.load_from(later, name) == now.load_from(later, name)
   prove start.queue_from(later, name) == now.queue_from(later, name)
 }
+
+// A stage's totals are parts of the booked work, so no arithmetic on them can overflow.
+proof fn totals_are_in_range(shop: Shop) {
+  claim every _, stage in shop.stages { stage.is_in_range() }
+
+  prove every name, stage in shop.stages { stage.is_in_range() } by {
+    prove every job in shop.jobs.values() { 0 <= job.load_on(name) <= job.route.work }
+    prove every job in shop.jobs.values() { 0 <= job.queued_at(name) <= job.route.work }
+  }
+}
+
+// A waiting job's work is booked but in no load, so its shortfall is in range too.
+proof fn leaves_work_out(shop: Shop, id: Str, name: Str) {
+  require shop.jobs.has(id) and not shop.jobs[id].is_released and shop.stages.has(name)
+  claim shop.stages[name].load + shop.jobs[id].route.work <= max_work
+
+  jobs = shop.jobs.values()
+  prove every job in jobs { 0 <= job.route.work - job.load_on(name) }
+  prove jobs.has(shop.jobs[id])
+  prove jobs.sum(job => job.route.work - job.load_on(name)) >= shop.jobs[id].route.work
+}

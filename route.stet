@@ -23,7 +23,7 @@ pub type Route {
   claim @done < @steps.size and 0 <= @work_left <= @steps[@done].work.micros()
   claim @work == @steps.sum(step => step.work.micros()) and 0 < @work <= max_work
   claim every step in @steps { step.work > 0s }
-  claim every _, share in @shares { share > 0 }
+  claim every _, share in @shares { 0 < share <= @work }
   claim @shares.has(@steps[@done].stage)
   claim every stage: Text {
     (@shares.get(stage) else 0) == contribution(@steps, @done, stage)
@@ -44,6 +44,11 @@ pub fn Route.new(take steps: List<Step>) -> Route {
       (shares.get(stage) else 0) == range_list(0, index).sum(at => counted_at(steps, at, stage))
     }
 
+    invariant every _, share in shares {
+      share <= steps[..index].sum(earlier => earlier.work.micros())
+    }
+
+    prove steps[..index + 1].sum(earlier => earlier.work.micros()) <= max_work
     shares.get_or_insert(step.stage, 0) += discounted(step.work, index)
   }
 

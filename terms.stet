@@ -25,6 +25,8 @@ spec fn same_settings(after: Map<Text, Stage>, before: Map<Text, Stage>) -> Bool
 
 spec fn Stage.settings(self) -> (Amount, Amount?) { (@limit, @feed_at) }
 
+spec fn Stage.is_in_range(self) -> Bool { 0 <= @load <= max_work and 0 <= @queue <= max_work }
+
 spec fn Shop.accepts(self, steps: [Step]) -> Bool {
   steps.size > 0
     and @booked + steps.sum(step => step.work.micros()) <= max_work
@@ -191,6 +193,15 @@ spec fn Shop.is_bottleneck(self, bottleneck: Bottleneck, job: Job) -> Bool {
     and every name, other in @stages {
       job.contribution(name) == 0 or other.load + job.contribution(name) <= other.limit + shortfall
     }
+}
+
+// How far a stage would be over its limit with its share added, or 0 for no stage.
+spec fn Shop.lacks(self, shares: Map<Text, Int>, at: Text?) -> Int {
+  if at is some(name) and @stages.get(name) is some(stage) {
+    stage.load + (shares.get(name) else 0) - stage.limit
+  } else {
+    0
+  }
 }
 
 // Each of these jobs is more urgent than all that come after it, so none is listed twice.

@@ -3,6 +3,9 @@
 
 pub module
 
+must not panic
+must terminate
+
 part terms, lemmas
 
 import ./refusal
@@ -160,7 +163,10 @@ pub fn Shop.set_limit(edit self, name: Str, limit: Duration) fails Refusal {
 // Puts a job in the pool. Its steps are done in order, and may visit a stage more than once.
 pub fn Shop.add_job(edit self, id: Str, due: Moment, take steps: List<Step>) fails Refusal {
   claim if fails { identical(self, old self) }
-  claim succeeds == (not (old @jobs).has(id) and (old self).accepts(old steps))
+  claim succeeds
+    == (not (old @jobs).has(id)
+      and (old self).accepts(old steps)
+      and old @arrivals < Int.max_value())
   claim if succeeds {
     @jobs.get(id) is some(job)
       and not job.is_released
@@ -172,8 +178,11 @@ pub fn Shop.add_job(edit self, id: Str, due: Moment, take steps: List<Step>) fai
 
   if @jobs.has(id) { fail :duplicate_job(id) }
   @check_steps(steps)
-  job = Job { due, arrival: @arrivals, route: Route.new(steps) }
-  @arrivals += 1
+  arrival = @arrivals
+
+  // At a job every nanosecond, the numbers would last for 292 years.
+  @arrivals = arrival.checked_add(1) else fail :too_much_work
+  job = Job { due, arrival, route: Route.new(steps) }
   @booked += job.route.work
   @jobs[id] = job
 }
@@ -290,6 +299,7 @@ fn Shop.may_release(self, id: Str, kind: ReleaseKind) -> Bool {
   require @jobs.has(id)
   claim result == @allows(kind, @jobs[id])
 
+  proof totals_are_in_range(self)
   job = @jobs[id]
   if job.is_released { return false }
   match kind {
@@ -299,7 +309,11 @@ fn Shop.may_release(self, id: Str, kind: ReleaseKind) -> Bool {
 }
 
 // This is negative if the stage is over its limit.
-fn Stage.room(self) -> Int { @limit - @load }
+fn Stage.room(self) -> Int {
+  proved require @is_in_range()
+
+  @limit - @load
+}
 
 fn Stage.is_idle(self) -> Bool { @feed_at is some(mark) and @queue <= mark }
 
@@ -313,6 +327,7 @@ fn Shop.release(edit self, id: Str, kind: ReleaseKind) -> Release {
   claim @keeps_other_jobs(old self, id)
   claim (old self).leads_to([result], self) by { one_turn(old self, result, self) }
 
+  proof totals_are_in_range(self)
   edit job = @jobs[id]
   job.is_released = true
   shift_loads(edit @stages, job.route.shares, 1)
@@ -345,6 +360,7 @@ pub fn Shop.finish_step(edit self, id: Str, stage: Str) -> ignorable Text? fails
     return none
   }
 
+  proof totals_are_in_range(self)
   edit job = @jobs[id]
   move_on(edit @stages, edit job)
   job.route.stage()
@@ -353,6 +369,9 @@ pub fn Shop.finish_step(edit self, id: Str, stage: Str) -> ignorable Text? fails
 // Takes a released job from its current stage to its next.
 fn move_on(edit stages: Map<Text, Stage>, edit job: Job) {
   require job.is_released
+  proved require not job.route.is_on_last_step()
+  proved require every name, _ in job.route.shares { stages.has(name) }
+  proved require every _, stage in stages { stage.is_in_range() }
   claim job.is_progress_of(old job) and job.route.done == old job.route.done + 1
   claim job.route.work_left == job.route.steps[job.route.done].work.micros()
   claim same_settings(stages, old stages)
@@ -387,6 +406,7 @@ pub fn Shop.report_work_left(edit self, id: Str, stage: Str, left: Duration) fai
   claim @keeps_other_jobs(old self, id)
 
   @check_is_at(id, stage)
+  proof totals_are_in_range(self)
   edit job = @jobs[id]
   work = job.route.steps[job.route.done].work
   if not 0s <= left <= work { fail :work_left_out_of_range(work) }
@@ -404,6 +424,7 @@ fn Shop.check_is_at(self, id: Str, stage: Str) fails Refusal {
 fn Shop.remove(edit self, id: Str) {
   require @jobs.has(id)
 
+  proof totals_are_in_range(self)
   job = @jobs[id]
   if job.is_released {
     shift_loads(edit @stages, job.route.shares, -1)
@@ -416,6 +437,9 @@ fn Shop.remove(edit self, id: Str) {
 
 // Adds a job's shares to the stages' loads if sign is 1, and takes them off if it's -1.
 fn shift_loads(edit stages: Map<Text, Stage>, shares: Map<Text, Int>, sign: Int) {
+  proved require sign == 1 or sign == -1
+  proved require every name, share in shares { stages.has(name) and 0 < share <= max_work }
+  proved require every _, stage in stages { stage.is_in_range() }
   claim same_settings(stages, old stages)
   claim every name, stage in stages {
     (old stages).get(name) is some(before)
@@ -447,15 +471,35 @@ pub fn Shop.job(self, id: Str) -> JobStatus? {
 
   job = try @jobs.get(id)
   if job.is_released { return :at(job.route.stage()) }
-  tightest = job.route.shares.entry_list().min_by(share => @stages[share.key].room() - share.value)
-    else panic("a route has a step")
-  shortfall = tightest.value - @stages[tightest.key].room()
-  if shortfall <= 0 { return :fits }
-  :blocked(Bottleneck {
-    stage: tightest.key,
-    needed: to_duration(tightest.value),
-    shortfall: to_duration(shortfall),
-  })
+  proof totals_are_in_range(self)
+  stage = @tightest(job.route.shares) else return :fits
+  proof leaves_work_out(self, id, stage)
+  needed = job.route.shares[stage]
+  shortfall = needed - @stages[stage].room()
+  :blocked(Bottleneck { stage, needed: to_duration(needed), shortfall: to_duration(shortfall) })
+}
+
+// The first of the stages that lack the most room for these shares, or none if they all fit.
+fn Shop.tightest(self, shares: Map<Text, Int>) -> Text? {
+  proved require every name, share in shares { @stages.has(name) and 0 < share <= max_work }
+  proved require every _, stage in @stages { stage.is_in_range() }
+  claim if result is some(name) { shares.has(name) and @lacks(shares, result) > 0 }
+  claim every name, _ in shares { @lacks(shares, name) <= @lacks(shares, result) }
+
+  var tightest: Text? = none, worst = 0
+  for name, share in shares {
+    invariant worst == @lacks(shares, tightest)
+    invariant if tightest is some(other) { shares.has(other) and worst > 0 }
+    invariant every other, _ in shares { _rest.has(other) or @lacks(shares, other) <= worst }
+
+    shortfall = share - @stages[name].room()
+    if shortfall > worst {
+      tightest = name
+      worst = shortfall
+    }
+  }
+
+  tightest
 }
 
 // Returns none if there's no such stage.
@@ -467,6 +511,7 @@ pub fn Shop.stage(self, name: Str) -> StageStatus? {
       and status.queue.micros() == @jobs.values().sum(job => job.queued_at(name))
   }
 
+  proof totals_are_in_range(self)
   stage = try @stages.get(name)
   StageStatus {
     limit: to_duration(stage.limit),
@@ -476,6 +521,8 @@ pub fn Shop.stage(self, name: Str) -> StageStatus? {
 }
 
 fn to_duration(micros: Int) -> Duration {
+  proved require 0 <= micros <= max_work
+
   Duration.checked_from_micros(micros) else panic("no amount is more than the booked work")
 }
 
@@ -487,7 +534,7 @@ pub fn Shop.pool(self) -> List<Text> {
 
   claim @is_in_order(result)
 
-  @by_urgency(@jobs.keys().filter(id => not @jobs[id].is_released))
+  @by_urgency(@jobs.keys().filter(id => @jobs.get(id) is some(job) and not job.is_released))
 }
 
 fn Shop.by_urgency(self, take ids: List<Text>) -> List<Text> {
