@@ -105,12 +105,18 @@ pub type Shop {
       }
     }
   }
+  // Nothing else uses up arrival numbers, which would have later jobs refused.
+  claim every pub method except [add_job] { @arrivals == old @arrivals }
   // A job isn't lost, and leaves only by being finished or canceled.
   claim every pub method except [finish_step, cancel] {
     every id, _ in old @jobs { @jobs.has(id) }
   }
 
-pub fn Shop.new() -> Shop { Shop { stages: Map(), jobs: Map(), arrivals: 0, booked: 0 } }
+pub fn Shop.new() -> Shop {
+  claim result.stages.is_empty() and result.jobs.is_empty() and result.arrivals == 0
+
+  Shop { stages: Map(), jobs: Map(), arrivals: 0, booked: 0 }
+}
 
 // Adds a stage. An ordinary release may fill its load up to `limit`, and no further.
 //
@@ -172,6 +178,7 @@ pub fn Shop.add_job(edit self, id: Str, due: Moment, take steps: List<Step>) fai
       and not job.is_released
       and job.due == due
       and job.route.steps == old steps
+      and @arrivals == old @arrivals + 1
   }
 
   claim @keeps_other_jobs(old self, id)
