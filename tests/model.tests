@@ -1,6 +1,6 @@
 // Compares the package with a slow model, which keeps no totals and calls none of its code.
 import random
-import workgate { Bottleneck, JobStatus, Release, ReleaseKind, Shop, StageStatus, Step }
+import workgate { Bottleneck, JobStatus, Refusal, Release, ReleaseKind, Shop, StageStatus, Step }
 import ./helpers { day }
 
 type Order {
@@ -43,12 +43,16 @@ fn Model.stage(self, name: Str) -> StageStatus {
   StageStatus { limit: @limits[name], load, queue }
 }
 
-fn Model.status(self, order: Order) -> JobStatus {
-  if order.is_released { return :at(order.steps[order.done].stage) }
+fn Model.stages(self) -> Map<Text, StageStatus> {
+  Map.of(@limits.keys(), name => (name, @stage(name)))
+}
+
+fn Order.status(self, stages: Map<Text, StageStatus>) -> JobStatus {
+  if @is_released { return :at(@steps[@done].stage) }
   var status = JobStatus.fits, worst = 0s
-  for step in order.steps {
-    needed = order.counts_for(step.stage)
-    shortfall = @stage(step.stage).load + needed - @limits[step.stage]
+  for step in @steps {
+    needed = @counts_for(step.stage)
+    shortfall = stages[step.stage].load + needed - stages[step.stage].limit
     if shortfall > worst {
       worst = shortfall
       status = :blocked(Bottleneck { stage: step.stage, needed, shortfall })
@@ -64,12 +68,13 @@ fn Model.pool(self) -> List<Order> {
 
 // Looks at the whole pool afresh for each release.
 fn Model.next_release(self) -> Release? {
+  stages = @stages()
   for kind in [ReleaseKind.ordinary, :early] {
     for order in @pool() {
       first_stage = order.steps[0].stage
       may_go = match kind {
-        :ordinary => @status(order) == :fits
-        :early => @marks.get(first_stage) is some(mark) and @stage(first_stage).queue <= mark
+        :ordinary => order.status(stages) == :fits
+        :early => @marks.get(first_stage) is some(mark) and stages[first_stage].queue <= mark
       }
 
       if may_go { return Release { job: order.id, first_stage, kind } }
@@ -92,122 +97,239 @@ fn Model.review(edit self) -> List<Release> {
   releases
 }
 
-// Amounts are a few microseconds, so that ties, exact fits and rounding are all common.
-type Small = Int where 0 <= it <= 12
-type Station = saw | weld | paint
-type Visit { station: Station, extra_work: Small }
-type Change = finish_step | work_left(Small) | set_due(Small) | cancel
-
-// A change's number picks one of the jobs that are in the shop.
-type Event =
-  | add(Small, Visit, List<Visit>)
-  | review
-  | set_limit(Station, Small)
-  | change(u8, Change)
-
-fn change_both(edit shop: Shop, edit model: Model, index: Int, change: Change) {
-  edit order = model.orders[index]
-  current = order.steps[order.done]
-  var has_left = false
-  match change {
-    :finish_step if not order.is_released => {
-      expect shop.finish_step(order.id, current.stage) fails :not_released(_)
-    }
-    :work_left(micros) if not order.is_released => {
-      expect shop.report_work_left(order.id, current.stage, micros * 1us) fails :not_released(_)
-    }
-    :finish_step => {
-      order.done += 1
-      order.worked = 0s
-      has_left = order.done == order.steps.size
-      expect shop.finish_step(order.id, current.stage) == order.steps.get(order.done)?.stage
-    }
-    :work_left(micros) if micros * 1us > current.work => {
-      expect shop.report_work_left(
-        order.id,
-        current.stage,
-        micros * 1us,
-      ) fails :work_left_out_of_range(_)
-    }
-    :work_left(micros) => {
-      order.worked = current.work - micros * 1us
-      shop.report_work_left(order.id, current.stage, micros * 1us)
-    }
-    :set_due(due) => {
-      order.due = due
-      shop.set_due(order.id, day(due))
-    }
-    :cancel => {
-      has_left = true
-      shop.cancel(order.id)
-    }
+fn Model.add_stage(edit self, name: Str, limit: Duration, mark: Duration?) fails Refusal {
+  if @limits.has(name) { fail :duplicate_stage(name) }
+  if limit < 0s { fail :negative_limit(name) }
+  if mark is some(amount) {
+    if amount < 0s { fail :negative_feed_mark(name) }
+    @marks[name] = amount
   }
 
-  if has_left { expect shop.job(model.orders.remove(index).id) is none }
+  @limits[name] = limit
+}
+
+fn Model.set_limit(edit self, name: Str, limit: Duration) fails Refusal {
+  if not @limits.has(name) { fail :unknown_stage(name) }
+  if limit < 0s { fail :negative_limit(name) }
+  @limits[name] = limit
+}
+
+fn Model.add_job(edit self, id: Str, due: Int, steps: List<Step>) fails Refusal {
+  if @orders.any(order => order.id == id) { fail :duplicate_job(id) }
+  if steps.is_empty() { fail :empty_route }
+  for step in steps {
+    if not @limits.has(step.stage) { fail :unknown_stage(step.stage) }
+    if step.work <= 0s { fail :no_work_at(step.stage) }
+  }
+
+  @orders.push(Order { id, due, steps })
+}
+
+fn Model.find(self, id: Str) -> Int fails Refusal {
+  @orders.find_where(order => order.id == id) else fail :unknown_job(id)
+}
+
+fn Model.find_at(self, id: Str, stage: Str) -> Int fails Refusal {
+  index = @find(id)
+  order = @orders[index]
+  if not order.is_released { fail :not_released(id) }
+  if order.steps[order.done].stage != stage { fail :job_is_at(order.steps[order.done].stage) }
+  index
+}
+
+fn Model.finish_step(edit self, id: Str, stage: Str) -> Text? fails Refusal {
+  index = @find_at(id, stage)
+  edit order = @orders[index]
+  order.done += 1
+  order.worked = 0s
+  if order.steps.get(order.done) is some(next) { return next.stage }
+  _ = @orders.remove(index)
+  none
+}
+
+fn Model.report_work_left(edit self, id: Str, stage: Str, left: Duration) fails Refusal {
+  index = @find_at(id, stage)
+  edit order = @orders[index]
+  work = order.steps[order.done].work
+  if left < 0s or left > work { fail :work_left_out_of_range(work) }
+  order.worked = work - left
+}
+
+fn Model.set_due(edit self, id: Str, due: Int) fails Refusal {
+  index = @find(id)
+  @orders[index].due = due
+}
+
+fn Model.cancel(edit self, id: Str) fails Refusal { _ = @orders.remove(@find(id)) }
+
+// Amounts are a few microseconds, so that ties, exact fits and rounding are all common.
+type Small = Int where -1 <= it <= 13
+type Station = saw | weld | paint | polish | pack
+type Positive = Int where 1 <= it <= 13
+type Visit { pick: u8, work: Positive }
+type Settings { limit: Small, feed_at: Small? }
+
+// A report names the stage that the job is at, unless it's given another.
+type Change = finish_step(Station?) | work_left(Station?, Small) | set_due(Small) | cancel
+
+// A u8 picks one of the stages or jobs that are in the shop, so that most calls are good ones. A
+// stray event may name any. A new job takes the id that it's given, or else a fresh one.
+type Event =
+  | add_stage(Station, Settings)
+  | set_limit(Station, Small)
+  | add_job(Small?, Small, Visit, List<Visit>)
+  | stray_job(Small, List<(Station, Small)>)
+  | review
+  | change(u8, Change)
+  | stray_change(Small, Change)
+
+// Makes a call on the shop and on the model. They have to give the same answer or refusal.
+fn agree(in_shop: fn() fails Refusal, in_model: fn() fails Refusal) {
+  var refusal: Refusal? = none, expected: Refusal? = none
+  in_shop() catch e { refusal = e }
+  in_model() catch e { expected = e }
+  expect refusal == expected
+}
+
+fn change_both(edit shop: Shop, edit model: Model, id: Str, change: Change) {
+  current = model.orders
+      .first_where(order => order.id == id)
+      .map(it => copy it.steps[it.done].stage)
+    else "saw"
+  match change {
+    :finish_step(station) => {
+      stage = station?.name else current
+      var next: Text? = none, expected: Text? = none
+      agree(
+        () => { next = shop.finish_step(id, stage) },
+        () => { expected = model.finish_step(id, stage) },
+      )
+
+      expect next == expected
+    }
+    :work_left(station, left) => {
+      stage = station?.name else current
+      agree(
+        () => shop.report_work_left(id, stage, left * 1us),
+        () => model.report_work_left(id, stage, left * 1us),
+      )
+    }
+    :set_due(due) => agree(() => shop.set_due(id, day(due)), () => model.set_due(id, due))
+    :cancel => agree(() => shop.cancel(id), () => model.cancel(id))
+  }
+
+  expect (shop.job(id) is not none) == model.orders.any(order => order.id == id)
 }
 
 fn compare(events: [Event]) {
   var shop = Shop.new(), model = Model {}
-  model.marks["saw"] = 0us
-  model.marks["weld"] = 4us
-  for station in Station.all {
-    model.limits[station.name] = 15us
-    shop.add_stage(station.name, 15us, model.marks.get(station.name))
-  }
-
   for number, event in events {
     match event {
-      :add(due, first, rest) => {
+      :add_stage(station, settings) => {
+        limit = settings.limit * 2us
+        mark = settings.feed_at.map(amount => amount * 1us)
+        agree(
+          () => shop.add_stage(station.name, limit, mark),
+          () => model.add_stage(station.name, limit, mark),
+        )
+      }
+      :set_limit(station, amount) => agree(
+        () => shop.set_limit(station.name, amount * 2us),
+        () => model.set_limit(station.name, amount * 2us),
+      )
+      :add_job(given, due, first, rest) => if not model.limits.is_empty() {
+        id = if given is some(name) { "job {name}" } else { "{number}" }
+        names = model.limits.keys()
         steps = ([first] + rest).map(visit => Step {
-          stage: visit.station.name,
-          work: (1 + visit.extra_work) * 1us,
+          stage: names[Int(visit.pick) % names.size],
+          work: visit.work * 1us,
         })
 
-        shop.add_job("{number}", day(due), steps)
-        model.orders.push(Order { id: "{number}", due, steps })
+        agree(() => shop.add_job(id, day(due), steps), () => model.add_job(id, due, steps))
+      }
+      :stray_job(name, visits) => {
+        id = "job {name}"
+        steps = visits.map(((station, work)) => Step { stage: station.name, work: work * 1us })
+        agree(() => shop.add_job(id, day(0), steps), () => model.add_job(id, 0, steps))
       }
       :review => expect shop.review() == model.review()
-      :set_limit(station, micros) => {
-        shop.set_limit(station.name, micros * 2us)
-        model.limits[station.name] = micros * 2us
-      }
       :change(pick, change) => if not model.orders.is_empty() {
-        change_both(edit shop, edit model, Int(pick) % model.orders.size, change)
+        id = copy model.orders[Int(pick) % model.orders.size].id
+        change_both(edit shop, edit model, id, change)
       }
+      :stray_change(name, change) => change_both(edit shop, edit model, "job {name}", change)
     }
 
+    stages = model.stages()
     expect shop.pool() == model.pool().map(order => order.id)
-    for station in Station.all { expect shop.stage(station.name) == model.stage(station.name) }
-    for order in model.orders { expect shop.job(order.id) == model.status(order) }
+    for station in Station.all { expect shop.stage(station.name) == stages.get(station.name) }
+    for order in model.orders { expect shop.job(order.id) == order.status(stages) }
   }
 }
 
-test "a shop agrees with the model after every event" (events: List<Event>) { compare(events) }
+// One stage is fed when it's empty, one before that, and one never. The other two may come later.
+const opening: List<Event> = [
+  :add_stage(:saw, Settings { limit: 8, feed_at: 0 }),
+  :add_stage(:weld, Settings { limit: 8, feed_at: 4 }),
+  :add_stage(:paint, Settings { limit: 8, feed_at: none }),
+]
+
+test "a shop agrees with the model after every event" (events: List<Event>) {
+  compare(each(opening, []) + events)
+}
+
+// Now and then this is -1 or 0, which some calls refuse.
+fn random_small(edit rng: random.Rng) -> Small { rng.below(15) - 1 }
+
+fn random_station(edit rng: random.Rng) -> Station { Station.all[rng.below(Station.all.size)] }
+
+fn random_settings(edit rng: random.Rng) -> Settings {
+  feed_at: Small? = match rng.below(3) {
+    0 => none
+    1 => 0
+    else => random_small(edit rng)
+  }
+
+  Settings { limit: random_small(edit rng), feed_at }
+}
 
 fn random_visit(edit rng: random.Rng) -> Visit {
-  Visit { station: Station.all[rng.below(3)], extra_work: rng.below(13) }
+  Visit { pick: u8(rng.below(256)), work: 1 + rng.below(13) }
+}
+
+fn random_job(edit rng: random.Rng) -> Event {
+  given: Small? = if rng.below(3) == 0 { random_small(edit rng) } else { none }
+  rest = List.filled_by(rng.below(4), _ => random_visit(edit rng))
+  :add_job(given, random_small(edit rng), random_visit(edit rng), rest)
+}
+
+fn random_change(edit rng: random.Rng) -> Change {
+  station: Station? = if rng.below(10) == 0 { random_station(edit rng) } else { none }
+  match rng.below(21) {
+    0 => :cancel
+    1 => :set_due(random_small(edit rng))
+    2..=5 => :work_left(station, random_small(edit rng))
+    else => :finish_step(station)
+  }
+}
+
+fn random_event(edit rng: random.Rng) -> Event {
+  match rng.below(36) {
+    0..=4 => random_job(edit rng)
+    5 => :stray_job(
+      random_small(edit rng),
+      List.filled_by(rng.below(3), _ => (random_station(edit rng), random_small(edit rng))),
+    )
+    6..=10 => :review
+    11 => :set_limit(random_station(edit rng), random_small(edit rng))
+    12 => :add_stage(random_station(edit rng), random_settings(edit rng))
+    13 => :stray_change(random_small(edit rng), random_change(edit rng))
+    else => :change(u8(rng.below(256)), random_change(edit rng))
+  }
 }
 
 // Generated lists are short, and seldom take a job to the end of its route.
 test "they agree over a long, busy run" {
-  var rng = random.new(each(1, 2, 3)), events = List<Event>()
-  for _ in 0..1500 {
-    pick = u8(rng.below(256))
-    amount: Small = rng.below(13)
-    events.push(match rng.below(30) {
-      0..=2 => :add(
-        amount,
-        random_visit(edit rng),
-        List.filled_by(rng.below(4), _ => random_visit(edit rng)),
-      )
-      3..=7 => :review
-      8 => :set_limit(Station.all[rng.below(3)], amount)
-      9 => :change(pick, :cancel)
-      10 => :change(pick, :set_due(amount))
-      11..=14 => :change(pick, :work_left(amount))
-      else => :change(pick, :finish_step)
-    })
-  }
-
-  compare(events)
+  var rng = random.new(each(1, 2, 3))
+  compare(each(opening, []) + List.filled_by(1500, _ => random_event(edit rng)))
 }
