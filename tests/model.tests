@@ -23,9 +23,9 @@ fn Order.counts_for(self, stage: Str) -> Duration {
   var total = 0s
   for index, step in @steps {
     if index < @done or step.stage != stage { continue }
-    var share = 0s
-    while share * (index + 1) < step.work { share += 1us }
-    total += share
+    micros = step.work.micros()
+    total += (micros / (index + 1)) * 1us
+    if micros % (index + 1) != 0 { total += 1us }
   }
 
   total
@@ -117,9 +117,12 @@ fn Model.set_limit(edit self, name: Str, limit: Duration) fails Refusal {
 fn Model.add_job(edit self, id: Str, due: Int, steps: List<Step>) fails Refusal {
   if @orders.any(order => order.id == id) { fail :duplicate_job(id) }
   if steps.is_empty() { fail :empty_route }
+  var total = @orders.sum(order => order.steps.sum(step => step.work.micros()))
   for step in steps {
     if not @limits.has(step.stage) { fail :unknown_stage(step.stage) }
     if step.work <= 0s { fail :no_work_at(step.stage) }
+    total += step.work.micros()
+    if total > 1 << 60 { fail :too_much_work }
   }
 
   @orders.push(Order { id, due, steps })
@@ -162,7 +165,7 @@ fn Model.set_due(edit self, id: Str, due: Int) fails Refusal {
 
 fn Model.cancel(edit self, id: Str) fails Refusal { _ = @orders.remove(@find(id)) }
 
-// Amounts are a few microseconds, so that ties, exact fits and rounding are all common.
+// Amounts are a few units each, so that ties, exact fits and rounding are all common.
 type Small = Int where -1 <= it <= 13
 type Station = saw | weld | paint | polish | pack
 type Positive = Int where 1 <= it <= 13
@@ -191,7 +194,7 @@ fn agree(in_shop: fn() fails Refusal, in_model: fn() fails Refusal) {
   expect refusal == expected
 }
 
-fn change_both(edit shop: Shop, edit model: Model, id: Str, change: Change) {
+fn change_both(edit shop: Shop, edit model: Model, id: Str, change: Change, unit: Duration) {
   current = model.orders
       .first_where(order => order.id == id)
       .map(it => copy it.steps[it.done].stage)
@@ -210,8 +213,8 @@ fn change_both(edit shop: Shop, edit model: Model, id: Str, change: Change) {
     :work_left(station, left) => {
       stage = station?.name else current
       agree(
-        () => shop.report_work_left(id, stage, left * 1us),
-        () => model.report_work_left(id, stage, left * 1us),
+        () => shop.report_work_left(id, stage, left * unit),
+        () => model.report_work_left(id, stage, left * unit),
       )
     }
     :set_due(due) => agree(() => shop.set_due(id, day(due)), () => model.set_due(id, due))
@@ -221,43 +224,45 @@ fn change_both(edit shop: Shop, edit model: Model, id: Str, change: Change) {
   expect (shop.job(id) is not none) == model.orders.any(order => order.id == id)
 }
 
-fn compare(events: [Event]) {
+// The events take turns with the units, so a run with several has amounts of very different sizes.
+fn compare(events: [Event], units: [Duration]) {
   var shop = Shop.new(), model = Model {}
   for number, event in events {
+    unit = units[number % units.size]
     match event {
       :add_stage(station, settings) => {
-        limit = settings.limit * 2us
-        mark = settings.feed_at.map(amount => amount * 1us)
+        limit = settings.limit * 2 * unit
+        mark = settings.feed_at.map(amount => amount * unit)
         agree(
           () => shop.add_stage(station.name, limit, mark),
           () => model.add_stage(station.name, limit, mark),
         )
       }
       :set_limit(station, amount) => agree(
-        () => shop.set_limit(station.name, amount * 2us),
-        () => model.set_limit(station.name, amount * 2us),
+        () => shop.set_limit(station.name, amount * 2 * unit),
+        () => model.set_limit(station.name, amount * 2 * unit),
       )
       :add_job(given, due, first, rest) => if not model.limits.is_empty() {
         id = if given is some(name) { "job {name}" } else { "{number}" }
         names = model.limits.keys()
         steps = ([first] + rest).map(visit => Step {
           stage: names[Int(visit.pick) % names.size],
-          work: visit.work * 1us,
+          work: visit.work * unit,
         })
 
         agree(() => shop.add_job(id, day(due), steps), () => model.add_job(id, due, steps))
       }
       :stray_job(name, visits) => {
         id = "job {name}"
-        steps = visits.map(((station, work)) => Step { stage: station.name, work: work * 1us })
+        steps = visits.map(((station, work)) => Step { stage: station.name, work: work * unit })
         agree(() => shop.add_job(id, day(0), steps), () => model.add_job(id, 0, steps))
       }
       :review => expect shop.review() == model.review()
       :change(pick, change) => if not model.orders.is_empty() {
         id = copy model.orders[Int(pick) % model.orders.size].id
-        change_both(edit shop, edit model, id, change)
+        change_both(edit shop, edit model, id, change, unit)
       }
-      :stray_change(name, change) => change_both(edit shop, edit model, "job {name}", change)
+      :stray_change(name, change) => change_both(edit shop, edit model, "job {name}", change, unit)
     }
 
     stages = model.stages()
@@ -275,7 +280,11 @@ const opening: List<Event> = [
 ]
 
 test "a shop agrees with the model after every event" (events: List<Event>) {
-  compare(each(opening, []) + events)
+  compare(each(opening, []) + events, [1us])
+}
+
+test "they agree on amounts of any size" (events: List<Event>, unit: Duration, more: [Duration]) {
+  compare(opening + events, [unit] + copy more)
 }
 
 // Now and then this is -1 or 0, which some calls refuse.
@@ -328,8 +337,23 @@ fn random_event(edit rng: random.Rng) -> Event {
   }
 }
 
+// With the largest unit, a few jobs are all that a shop can hold.
+const scales: List<List<Duration>> = [
+  [1us],
+  [9h + 1us],
+  [(1 << 54) * 1us],
+  [1us, 1s, 7m, 30h, 1000h, 100_000h + 1us, (1 << 52) * 1us],
+]
+
 // Generated lists are short, and seldom take a job to the end of its route.
 test "they agree over a long, busy run" {
   var rng = random.new(each(1, 2, 3))
-  compare(each(opening, []) + List.filled_by(1500, _ => random_event(edit rng)))
+  events = each(opening, []) + List.filled_by(1500, _ => random_event(edit rng))
+  compare(events, each(scales))
+}
+
+test "they agree in a crowded shop, where many jobs are due together" {
+  var rng = random.new(4)
+  crowd = List.filled_by(450, _ => random_job(edit rng))
+  compare(opening + crowd + List.filled_by(400, _ => random_event(edit rng)), [each(1us, 9h)])
 }
