@@ -1,4 +1,6 @@
 fn route_of(steps: [(Str, Duration)]) -> Route {
+  require steps.size > 0 and steps.all(((_, work)) => 0s < work <= 24h)
+
   Route.new(steps.map(((stage, work)) => Step { stage, work }))
 }
 
