@@ -18,6 +18,7 @@ proof fn turns_keep_the_rules(start: Shop, releases: [Release], end: Shop) {
   prove start.is_in_turn(releases) and end.follows(start, releases)
 }
 
+// The rule about limits, for one stage, by induction on the releases.
 proof fn turns_keep_a_limit(start: Shop, releases: [Release], name: Str) {
   require start.is_in_turn(releases) and start.stages.has(name)
 
@@ -29,14 +30,14 @@ proof fn turns_keep_a_limit(start: Shop, releases: [Release], name: Str) {
 
   if releases.last() is some(last) {
     earlier = releases[..releases.size - 1]
-    prove every at in 0..earlier.size { earlier[..at] == releases[..at] }
     turns_keep_a_limit(start, earlier, name)
+
+    // If the last release is an ordinary one, it had room on top of all the others.
     prove start.is_next_after(earlier, last)
-    prove releases == earlier + [last]
-    prove load_added(start.jobs, earlier, :early, name) >= 0
   }
 }
 
+// An early job didn't fit when its turn came, and the releases after it only add load.
 proof fn early_overloads(start: Shop, releases: [Release], end: Shop, release: Release) {
   require start.leads_to(releases, end) and releases.has(release)
   claim end.jobs.has(release.job)
@@ -61,6 +62,7 @@ proof fn early_overloads(start: Shop, releases: [Release], end: Shop, release: R
   }
 }
 
+// A rival that's still waiting was waiting at this release's turn, and would have been next.
 proof fn nobody_jumps(start: Shop, releases: [Release], end: Shop, release: Release) {
   require start.leads_to(releases, end) and releases.has(release)
   claim end.jobs.has(release.job)
@@ -99,6 +101,7 @@ proof fn nothing_newly_allowed(start: Shop, releases: [Release], end: Shop, kind
   prove every name, _ in start.stages { end.stages.has(name) }
 }
 
+// Releasing the job that's next makes a list of one that's in turn.
 proof fn one_turn(start: Shop, release: Release, end: Shop) {
   require start.is_next(release.job, release.kind)
 
@@ -126,18 +129,15 @@ proof fn turns_join(start: Shop, earlier: [Release], now: Shop, later: [Release]
   require start.leads_to(earlier, now) and now.leads_to(later, end)
   claim start.leads_to(earlier + later, end)
 
-  prove now.follows(start, earlier) and start.is_in_turn(earlier)
-  prove end.follows(now, later) and now.is_in_turn(later)
-
   order_carries_on(start, earlier, now, later)
   changes_carry_on(start, earlier, now, later, end)
 }
 
+// The rest of the `carry on` lemmas are parts of that one, split up to keep each search short.
 proof fn changes_carry_on(start: Shop, earlier: [Release], now: Shop, later: [Release], end: Shop) {
   require now.follows(start, earlier) and end.follows(now, later)
   claim end.follows(start, earlier + later)
 
-  prove released_exactly(earlier + later, start.jobs, end.jobs)
   prove every name, stage in end.stages {
     start.stages.get(name) is some(before)
       and stage.load == before.load + start.load_from(earlier + later, name)
@@ -154,10 +154,7 @@ proof fn order_carries_on(start: Shop, earlier: [Release], now: Shop, later: [Re
   prove every at, release in earlier + later {
     start.is_next_after((earlier + later)[..at], release)
   } by {
-    if at < earlier.size {
-      prove (earlier + later)[..at] == earlier[..at]
-    } else {
-      prove (earlier + later)[..at] == earlier + later[..at - earlier.size]
+    if at >= earlier.size {
       next_carries_on(start, earlier, now, later[..at - earlier.size], release)
     }
   }
@@ -223,6 +220,7 @@ proof fn additions_carry_on(
   claim start.queue_from(earlier + later, name)
     == start.queue_from(earlier, name) + now.queue_from(later, name)
 
+  // A release changes no job's route, so the later ones add the same to either shop.
   prove start.load_from(later, name) == now.load_from(later, name)
   prove start.queue_from(later, name) == now.queue_from(later, name)
 }
@@ -233,6 +231,8 @@ proof fn totals_are_in_range(shop: Shop) {
 
   prove every name, stage in shop.stages { stage.is_in_range() } by {
     prove every job in shop.jobs.values() { 0 <= job.load_on(name) <= job.route.work }
+
+    // What a job has queued is a part of one step.
     prove every job in shop.jobs.values() { 0 <= job.queued_at(name) <= job.route.work }
   }
 }

@@ -200,8 +200,6 @@ fn Shop.check_steps(self, steps: [Step]) fails Refusal {
   if steps.is_empty() { fail :empty_route }
   var booked = @booked
   for step in steps {
-    invariant booked <= max_work
-
     if not @stages.has(step.stage) { fail :unknown_stage(step.stage) }
     if step.work <= 0s { fail :no_work_at(step.stage) }
     booked += step.work.micros()
@@ -496,7 +494,8 @@ fn Shop.tightest(self, shares: Map<Text, Int>) -> Text? {
   var tightest: Text? = none, worst = 0
   for name, share in shares {
     invariant worst == @lacks(shares, tightest)
-    invariant if tightest is some(other) { shares.has(other) and worst > 0 }
+
+    // No stage that's been looked at lacks more.
     invariant every other, _ in shares { _rest.has(other) or @lacks(shares, other) <= worst }
 
     shortfall = share - @stages[name].room()
