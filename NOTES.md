@@ -13,19 +13,27 @@
   for 1/n of its work. It stays fixed as the job moves, or progress could push a stage over its limit.
 - **Does a blocked job hold back less urgent ones?** We say no. So smaller jobs can keep overtaking a
   large one, and a job that's larger than a limit only ever leaves by an early release.
+- **Which job feeds an idle stage: an urgent one that doesn't fit, or a less urgent one that does?** We
+  take the one that fits, since that breaks no limit. The urgent one goes early only if the stage is
+  still idle after that.
 
 ## Rules that must always hold
 1. An ordinary release never pushes any stage over its limit.
 2. A job that doesn't fit is released only when its first stage is idle, and is then marked as early.
+   A job that fits is never marked as early.
 3. Each stage's load is the sum of the contributions of released jobs that haven't finished there.
 4. A review leaves no job waiting that fits, or that could feed an idle stage.
-5. When jobs compete for room, or for an idle stage, the more urgent one gets it.
+5. When jobs compete for room, or for an idle stage, the more urgent one gets it. The jobs that
+   compete for room are those that fit, and those that compete for an idle stage are the rest.
 6. No job is lost or released twice, and a call that's refused changes nothing.
 7. A blocked job names a stage that really has no room for it.
+8. A stage's limit and feed mark stay as the caller set them.
+9. A call is refused only if it's invalid or the shop can hold no more, and no call panics.
 
 ## Other rules
 - A contribution is rounded up to a whole microsecond.
 - Stage names and job ids are any text, compared exactly.
+- A shop takes 2^63 - 1 jobs in its life. After that, `add_job` is refused with `too_much_work`.
 - A stage that's over its limit blocks only the jobs that visit it.
 - A repeated `finish_step` is refused, unless the job's next step is at the same stage. Then it
   finishes that step.

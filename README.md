@@ -74,16 +74,47 @@ review looks at every job. In [bench/main.stet](bench/main.stet), with five step
 full shop took about 1 ms for 10,000 jobs, and 0.4 s for a million. A job takes about 1 KB.
 
 ## What's proved
-- An ordinary release never pushes a stage over its limit, or further over it.
-- Every other release is marked `early`, and is made while the job's first stage is idle.
-- After every call, each stage's load is the sum of the contributions of the released jobs that
-  haven't finished there, and its queue is the work left of the steps that they're on there.
-- A review leaves no job in the pool that fits, or whose first stage is idle.
-- A review returns exactly the jobs that left the pool, once each. Calls about one job leave all the
-  other jobs as they were, and a refused call changes nothing.
-- A waiting job is reported as blocked exactly when it doesn't fit. Its bottleneck lacks just the room
-  that's reported, and no stage on its route lacks more.
+These hold for every shop, after any series of calls.
 
-These are only tested, by examples and against a plain model: that jobs are taken in order of urgency,
-that jobs which fit go first and are never marked early, and which of two equal bottlenecks is named.
-Lookups and arithmetic aren't all proved to be free of panics, so the rest are checked at run time.
+- **Limits.** An ordinary release never pushes a stage over its limit, or further over it. A stage's
+  limit and feed mark are what you set: only `set_limit` changes a limit, and nothing changes a mark.
+- **Early releases.** Every other release is marked `early`. It's made while the job's first stage is
+  idle and no waiting job fits, so a job that fits is never marked early. When the review ends, each
+  early job has a stage on its route that's over its limit.
+- **Urgency.** Each ordinary release is of the most urgent job that fits at that moment, and each early
+  one is of the most urgent job whose first stage is idle. No two jobs are equally urgent, and a job
+  keeps its place in the order of arrival. `pool()` lists just the waiting jobs, most urgent first.
+- **Reviews.** A review leaves no job in the pool that fits, or whose first stage is idle. It returns
+  exactly the jobs that left the pool, once each, in their turn.
+- **Loads.** Each stage's load is the sum of the contributions of the released jobs that haven't
+  finished there, and its queue is the work left of the steps that they're on there. `stage(name)`
+  reports those.
+- **Jobs.** Only a review releases a job, and none goes back to the pool. A job leaves the shop only by
+  its last step or by `cancel`. Calls about one job leave all the other jobs as they were.
+- **Refusals.** Each call succeeds exactly when its arguments are valid and, for `add_job`, the shop
+  can hold the job. For instance, `report_work_left` takes any amount from 0 to the step's work, for a
+  job that's at that stage. A refused call changes nothing.
+- **Bottlenecks.** A waiting job is reported as blocked exactly when it doesn't fit. Its bottleneck
+  lacks just the room that's reported, and no stage on its route lacks more.
+- **No panics.** No call panics, overflows or runs for ever.
+
+The claims are in [workgate.stet](workgate.stet) and [route.stet](route.stet), and are written in the
+terms of [terms.stet](terms.stet).
+
+### Where the proofs stop
+- They assume that Stet's standard library keeps its own claims, as for maps, sorting and Durations.
+- They say nothing about speed, or about running out of memory.
+- They know only what you report. If a finished step is never reported, its room stays taken.
+- They don't say that every job is released in the end. Smaller jobs can keep overtaking a large one.
+- The demo and the benchmark aren't proved.
+
+### What's only tested
+- Which `Refusal` a bad call gets, and its text.
+- Which of two equal bottlenecks is named.
+- That the most work a shop can hold is the longest Duration.
+
+[tests/model.tests](tests/model.tests) compares every call with a plain model, on amounts from a
+microsecond to the most that a shop can hold. No rule is left to a check at run time.
+
+`stet prove --thorough` and `stet test --thorough` check all of this. `slow/import.sh` adds the package
+to a new project, runs the example above, and proves the claims again there.
