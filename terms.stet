@@ -33,6 +33,27 @@ spec fn Shop.accepts(self, steps: [Step]) -> Bool {
     and every step in steps { @stages.has(step.stage) and step.work > 0s }
 }
 
+// What the refusal says is true of a new job's steps.
+spec fn Shop.is_fault_of_steps(self, reason: Refusal, steps: [Step]) -> Bool {
+  match reason {
+    :empty_route => steps.is_empty()
+    :unknown_stage(named) => not @stages.has(named) and any step in steps { step.stage == named }
+    :no_work_at(named) => any step in steps { step.stage == named and step.work <= 0s }
+    :too_much_work => @booked + steps.sum(step => max(step.work.micros(), 0)) > max_work
+    else => false
+  }
+}
+
+// What the refusal says is true of a report that this job is at this stage.
+spec fn Shop.is_fault_of_report(self, reason: Refusal, id: Str, stage: Str) -> Bool {
+  job = @jobs.get(id) else return reason is :unknown_job(named) and named == id
+  match reason {
+    :not_released(named) => named == id and not job.is_released
+    :job_is_at(actual) => actual != stage and job.is_at(actual)
+    else => false
+  }
+}
+
 // The rule for each kind of release, in terms of the job's steps.
 spec fn Shop.allows(self, kind: ReleaseKind, job: Job) -> Bool {
   not job.is_released and match kind {

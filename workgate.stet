@@ -136,6 +136,15 @@ pub fn Shop.add_stage(edit self, name: Str, limit: Duration, feed_at: Duration? 
       }
   }
 
+  claim if fails reason {
+    match reason {
+      :duplicate_stage(named) => named == name and @stages.has(name)
+      :negative_limit(named) => named == name and limit < 0s
+      :negative_feed_mark(named) => named == name and (feed_at else 0s) < 0s
+      else => false
+    }
+  }
+
   claim @keeps_other_stages(old self, name)
   claim identical(@jobs, old @jobs)
 
@@ -158,6 +167,14 @@ pub fn Shop.set_limit(edit self, name: Str, limit: Duration) fails Refusal {
   }
 
   claim if fails { identical(self, old self) }
+  claim if fails reason {
+    match reason {
+      :unknown_stage(named) => named == name and not @stages.has(name)
+      :negative_limit(named) => named == name and limit < 0s
+      else => false
+    }
+  }
+
   claim @keeps_other_stages(old self, name)
   claim identical(@jobs, old @jobs)
 
@@ -181,6 +198,13 @@ pub fn Shop.add_job(edit self, id: Str, due: Moment, take steps: List<Step>) fai
       and @arrivals == old @arrivals + 1
   }
 
+  claim if fails reason {
+    match reason {
+      :duplicate_job(named) => named == id and @jobs.has(id)
+      else => @is_fault_of_steps(reason, old steps)
+    }
+  }
+
   claim @keeps_other_jobs(old self, id)
 
   if @jobs.has(id) { fail :duplicate_job(id) }
@@ -196,6 +220,7 @@ pub fn Shop.add_job(edit self, id: Str, due: Moment, take steps: List<Step>) fai
 
 fn Shop.check_steps(self, steps: [Step]) fails Refusal {
   claim succeeds == @accepts(steps)
+  claim if fails reason { @is_fault_of_steps(reason, steps) }
 
   if steps.is_empty() { fail :empty_route }
   var booked = @booked
@@ -212,7 +237,7 @@ pub fn Shop.set_due(edit self, id: Str, due: Moment) fails Refusal {
   claim if (old @jobs).get(id) is some(before) {
     succeeds and identical(@jobs.get(id), some(Job { ..before, due }))
   } else {
-    fails and identical(self, old self)
+    fails :unknown_job(named) and named == id and identical(self, old self)
   }
 
   claim @keeps_other_jobs(old self, id)
@@ -225,6 +250,7 @@ pub fn Shop.set_due(edit self, id: Str, due: Moment) fails Refusal {
 pub fn Shop.cancel(edit self, id: Str) fails Refusal {
   claim succeeds == (old @jobs).has(id) and not @jobs.has(id)
   claim if fails { identical(self, old self) }
+  claim if fails reason { reason is :unknown_job(named) and named == id }
   claim @keeps_other_jobs(old self, id)
 
   if not @jobs.has(id) { fail :unknown_job(id) }
@@ -357,6 +383,7 @@ pub fn Shop.finish_step(edit self, id: Str, stage: Str) -> ignorable Text? fails
     }
   }
 
+  claim if fails reason { @is_fault_of_report(reason, id, stage) }
   claim @keeps_other_jobs(old self, id)
 
   @check_is_at(id, stage)
@@ -405,6 +432,15 @@ pub fn Shop.report_work_left(edit self, id: Str, stage: Str, left: Duration) fai
       and job.is_progress_of(before)
       and job.route.done == before.route.done
       and job.route.work_left == left.micros()
+  }
+
+  claim if fails reason {
+    match reason {
+      :work_left_out_of_range(work) => @jobs.get(id) is some(job)
+        and work == job.route.steps[job.route.done].work
+        and (left < 0s or left > work)
+      else => @is_fault_of_report(reason, id, stage)
+    }
   }
 
   claim every name, after in @stages { (old @stages).get(name)?.load == after.load }
