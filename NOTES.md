@@ -29,11 +29,12 @@
 7. A blocked job names a stage that really has no room for it.
 8. A stage's limit and feed mark stay as the caller set them.
 9. A call is refused only if it's invalid or the shop can hold no more, and no call panics.
+   What a refusal says is true.
 
 ## Other rules
 - A contribution is rounded up to a whole microsecond.
 - Stage names and job ids are any text, compared exactly.
-- A shop takes 2^63 - 1 jobs in its life. After that, `add_job` is refused with `too_much_work`.
+- A shop takes 2^63 - 1 jobs in its life. After that, `add_job` is refused with `too_many_jobs`.
 - A stage that's over its limit blocks only the jobs that visit it.
 - A repeated `finish_step` is refused, unless the job's next step is at the same stage. Then it
   finishes that step.

@@ -93,7 +93,8 @@ These hold for every shop, after any series of calls.
   its last step or by `cancel`. Calls about one job leave all the other jobs as they were.
 - **Refusals.** Each call succeeds exactly when its arguments are valid and, for `add_job`, the shop
   can hold the job. For instance, `report_work_left` takes any amount from 0 to the step's work, for a
-  job that's at that stage. A refused call changes nothing.
+  job that's at that stage. A refused call changes nothing. Its `Refusal` gives a reason that's true,
+  with the right stage, job or amount.
 - **Bottlenecks.** A waiting job is reported as blocked exactly when it doesn't fit. Its bottleneck
   lacks just the room that's reported, and no stage on its route lacks more.
 - **No panics.** No call panics, overflows or runs for ever.
@@ -109,7 +110,7 @@ terms of [terms.stet](terms.stet).
 - The demo and the benchmark aren't proved.
 
 ### What's only tested
-- Which `Refusal` a bad call gets, and its text.
+- Which `Refusal` a call gets when it has several faults, and the text of each.
 - Which of two equal bottlenecks is named.
 - That the most work a shop can hold is the longest Duration.
 

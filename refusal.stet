@@ -10,6 +10,8 @@ pub type Refusal =
   | empty_route
   | no_work_at(Text)
   | too_much_work
+  // The shop has taken 2^63 - 1 jobs in its life. Finishing some doesn't help.
+  | too_many_jobs
   | not_released(Text)
   // The report named another stage. This holds the one that the job is at.
   | job_is_at(Text)
@@ -28,6 +30,7 @@ pub Refusal is Shown {
       :empty_route => "a route needs at least one step"
       :no_work_at(stage) => "the work at {stage} has to be more than 0"
       :too_much_work => "the shop's jobs would add up to more work than a Duration can hold"
+      :too_many_jobs => "the shop has taken as many jobs as it can number"
       :not_released(job) => "{job} is still in the pool"
       :job_is_at(stage) => "the job is at {stage}, and not at the stage that was reported"
       :work_left_out_of_range(work) => "the work left has to be from 0 to the step's {work}"

@@ -9,6 +9,7 @@ test "a refusal says what was wrong, and names the stage or job" {
     (:empty_route, "a route needs at least one step"),
     (:no_work_at("saw"), "the work at saw has to be more than 0"),
     (:too_much_work, "the shop's jobs would add up to more work than a Duration can hold"),
+    (:too_many_jobs, "the shop has taken as many jobs as it can number"),
     (:not_released("gate"), "gate is still in the pool"),
     (:job_is_at("weld"), "the job is at weld, and not at the stage that was reported"),
     (:work_left_out_of_range(2h), "the work left has to be from 0 to the step's 7200s"),

@@ -201,6 +201,7 @@ pub fn Shop.add_job(edit self, id: Str, due: Moment, take steps: List<Step>) fai
   claim if fails reason {
     match reason {
       :duplicate_job(named) => named == id and @jobs.has(id)
+      :too_many_jobs => @arrivals == Int.max_value()
       else => @is_fault_of_steps(reason, old steps)
     }
   }
@@ -212,7 +213,7 @@ pub fn Shop.add_job(edit self, id: Str, due: Moment, take steps: List<Step>) fai
   arrival = @arrivals
 
   // At a job every nanosecond, the numbers would last for 292 years.
-  @arrivals = arrival.checked_add(1) else fail :too_much_work
+  @arrivals = arrival.checked_add(1) else fail :too_many_jobs
   job = Job { due, arrival, route: Route.new(steps) }
   @booked += job.route.work
   @jobs[id] = job
