@@ -1,3 +1,4 @@
+import workgate { Shop }
 import ./helpers { day, loads, metal_shop, review, steps }
 
 test "a report frees its own step's room, and later steps keep their discount" {
@@ -84,4 +85,19 @@ test "a step of any length takes a report of all of its work" {
   shop.report_work_left("cask", "saw", 0s)
   shop.report_work_left("cask", "saw", work)
   expect shop.stage("saw")?.queue == work
+}
+
+test "any text can name a stage or a job" (stage: Text, id: Text) {
+  var shop = Shop.new()
+  shop.add_stage(stage, limit: 0s)
+  shop.set_limit(stage, 2h)
+  shop.add_job(id, day(1), steps([(stage, 1h), (stage, 1h)]))
+  shop.set_due(id, day(2))
+  expect review(edit shop) == [id]
+  shop.report_work_left(id, stage, 0s)
+  expect shop.finish_step(id, stage) == stage
+  expect shop.job(id) == :at(stage) and shop.stage(stage)?.load == 30m
+  expect shop.job(id + " ") is none and shop.stage(stage + " ") is none
+  shop.cancel(id)
+  expect shop.job(id) is none
 }

@@ -1,0 +1,36 @@
+// Rules that a method can't claim of itself, since they're about how it looks to its callers. This
+// file is only here for its proofs, and the package's users can't import it.
+import ./workgate { Shop, Step }
+
+pub type Call =
+  | add_stage(Text, Duration, Duration?)
+  | set_limit(Text, Duration)
+  | add_job(Text, Moment, List<Step>)
+  | set_due(Text, Moment)
+  | cancel(Text)
+  | review
+  | finish_step(Text, Text)
+  | report_work_left(Text, Text, Duration)
+  | job(Text)
+  | stage(Text)
+  | pool
+
+// Any call may be made, with any arguments. `must not panic` doesn't say that by itself, since it
+// lets a method have a `require`, which panics in a caller that doesn't meet it.
+pub fn make_any_call(edit shop: Shop, call: Call) {
+  claim never panics
+
+  match call {
+    :add_stage(name, limit, feed_at) => shop.add_stage(name, limit, feed_at)
+    :set_limit(name, limit) => shop.set_limit(name, limit)
+    :add_job(id, due, steps) => shop.add_job(id, due, steps)
+    :set_due(id, due) => shop.set_due(id, due)
+    :cancel(id) => shop.cancel(id)
+    :review => _ = shop.review()
+    :finish_step(id, stage) => _ = shop.finish_step(id, stage)
+    :report_work_left(id, stage, left) => shop.report_work_left(id, stage, left)
+    :job(id) => _ = shop.job(id)
+    :stage(name) => _ = shop.stage(name)
+    :pool => _ = shop.pool()
+  }
+}
