@@ -65,3 +65,13 @@ test "a stage with no mark is never fed early, and a negative mark is refused" {
   shop.add_job("pot", day(1), steps([("kiln", 2h)]))
   expect review(edit shop).is_empty()
 }
+
+test "by default, a stage is fed only once it has no work left at all" {
+  var shop = metal_shop()
+  for id in ["a", "b"] { shop.add_job(id, day(1), steps([("saw", 10h)])) }
+  expect review(edit shop) == ["a"]
+  shop.report_work_left("a", "saw", 1us)
+  expect review(edit shop).is_empty()
+  shop.report_work_left("a", "saw", 0s)
+  expect review(edit shop) == ["b!"]
+}

@@ -9,6 +9,14 @@ test "the pool is in order of due date, and then of arrival" {
   expect shop.pool() == ["overdue", "z", "a", "far"]
 }
 
+test "a microsecond decides between two due dates, at either end of time too" {
+  var shop = metal_shop()
+  due = Moment.epoch() + each(-(1 << 59), -1, 0, (1 << 59) - 1) * 1us
+  shop.add_job("later", due + 1us, steps([("saw", 1h)]))
+  shop.add_job("sooner", due, steps([("saw", 1h)]))
+  expect shop.pool() == ["sooner", "later"]
+}
+
 test "in a large pool, a tie still goes by arrival after jobs have left and come back" {
   var shop = metal_shop(), expected = List.filled_by(1000, number => "{number}")
   for id in expected { shop.add_job(id, day(1), steps([("saw", 1h)])) }
