@@ -95,6 +95,7 @@ These hold for every shop, after any series of calls.
   can hold the job. For instance, `report_work_left` takes any amount from 0 to the step's work, for a
   job that's at that stage. A refused call changes nothing. Its `Refusal` gives a reason that's true,
   with the right stage, job or amount.
+- **Capacity.** The most work that a shop can hold is exactly the longest Duration.
 - **Bottlenecks.** A waiting job is reported as blocked exactly when it doesn't fit. Its bottleneck
   lacks just the room that's reported, and no stage on its route lacks more.
 - **No panics.** No call panics, overflows or runs for ever.
@@ -112,7 +113,7 @@ terms of [terms.stet](terms.stet).
 ### What's only tested
 - Which `Refusal` a call gets when it has several faults, and the text of each.
 - Which of two equal bottlenecks is named.
-- That the most work a shop can hold is the longest Duration.
+- That `feed_at` is 0 if you leave it out.
 
 [tests/model.tests](tests/model.tests) compares every call with a plain model, on amounts from a
 microsecond to the most that a shop can hold. No rule is left to a check at run time.

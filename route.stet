@@ -5,6 +5,10 @@
 // The longest Duration, in microseconds, which is about 36,000 years.
 pub const max_work = 1 << 60
 
+// The other claims take this limit from the code, so this one says that it's the right one.
+claim Duration.checked_from_micros(max_work) is some(longest)
+  and every other: Duration { other <= longest }
+
 // One visit to a stage, and the work that's needed there.
 pub data Step { stage: Text, work: Duration }
 
