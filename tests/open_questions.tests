@@ -1,0 +1,49 @@
+// What today's answers to the open questions in NOTES.md can cost. The spec allows each of these,
+// so change a test here when the owner chooses another answer.
+import workgate { Bottleneck }
+import ./helpers { day, loads, metal_shop, review, steps }
+
+test "a repeated report finishes a second visit to the stage, and frees its room" {
+  var shop = metal_shop()
+  shop.add_job("gate", day(1), steps([("paint", 4h), ("paint", 12h)]))
+  shop.add_job("rail", day(2), steps([("paint", 10h)]))
+  expect review(edit shop) == ["gate"]
+  for _ in 0..2 { shop.finish_step("gate", "paint") }
+  expect shop.job("gate") is none
+  expect review(edit shop) == ["rail"]
+}
+
+test "a trickle of small jobs holds back an urgent one that's larger than the limit" {
+  var shop = metal_shop()
+  shop.add_job("urgent", day(0), steps([("saw", 11h)]))
+  for _ in 0..100 {
+    shop.add_job("small", day(365), steps([("saw", 1m)]))
+    expect review(edit shop) == ["small"]
+    shop.finish_step("small", "saw")
+  }
+
+  expect review(edit shop) == ["urgent!"]
+}
+
+test "a fast first stage empties the whole pool into a slow one" {
+  var shop = metal_shop()
+  for number in 0..100 {
+    shop.add_job("{number}", day(1), steps([("saw", 1m), ("weld", 8h)]))
+  }
+
+  for _ in 0..100 {
+    for release in shop.review() { shop.finish_step(release.job, "saw") }
+  }
+
+  expect shop.pool().is_empty() and loads(shop) == [0h, 400h, 0h]
+}
+
+test "a passing shortage is named before a stage whose limit the job can never meet" {
+  var shop = metal_shop()
+  shop.add_job("hog", day(1), steps([("saw", 10h)]))
+  shop.add_job("gate", day(2), steps([("saw", 5h), ("weld", 22h)]))
+  expect review(edit shop) == ["hog"]
+  expect shop.job("gate") == :blocked(Bottleneck { stage: "saw", needed: 5h, shortfall: 5h })
+  shop.finish_step("hog", "saw")
+  expect shop.job("gate") == :blocked(Bottleneck { stage: "weld", needed: 11h, shortfall: 1h })
+}
