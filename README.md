@@ -59,19 +59,23 @@ Only `review` releases jobs, so call it after each change, or on a timer. A bad 
 
 ## How it decides
 - **Load.** The nth step of a route contributes 1/n of its work to its stage's load, from the job's
-  release until that step is finished. Above, each job counts for 2 hours at saw and 3 at weld.
+  release until that step is finished. Above, each job counts for 2 hours at saw and 3 at weld. Each
+  contribution is rounded up to a microsecond, so seven sevenths of an hour don't quite fit in one.
 - **Ordinary releases.** A review goes through the pool by due date, and then by arrival. It releases
   each job that keeps all of its stages within their limits, and passes over the others.
 - **Early releases.** A stage's *queue* is the work that's standing at it now, with no discount. If
   that's still `feed_at` or less after the ordinary releases, the stage is *idle*, and gets the most
   urgent jobs that start there until it isn't, whatever the limits. Use `feed_at: 30m` to feed it
   half an hour before it runs dry. Use `feed_at: none` for a stage that may stand idle, such as a
-  fast one that would flood a slow one after it.
+  fast one that would flood a slow one after it. A limit of 0 doesn't stop early releases.
 - **Bottleneck.** A blocked job names the stage that it would take furthest over its limit.
 
 The jobs in a shop can add up to as much work as a Duration holds, which is about 36,000 years. A
 review looks at every job. In [bench/main.stet](bench/main.stet), with five steps a job, reviewing a
-full shop took about 1 ms for 10,000 jobs, and 0.4 s for a million. A job takes about 1 KB.
+full shop took about 1 ms for 10,000 jobs, and 0.5 s for a million. When there's room, a review also
+sorts the jobs that could have it, and took about 6 ms and 1.5 s. So with a review after every step,
+the total time grows with the square of the pool: clearing 10,000 one-step jobs that way took 8 s, and
+20,000 took 46 s. Review a large pool on a timer. A job takes about 1 KB.
 
 ## What's proved
 These hold for every shop, after any series of calls.
@@ -100,13 +104,15 @@ These hold for every shop, after any series of calls.
   lacks just the room that's reported, and no stage on its route lacks more.
 - **No panics.** No call panics, overflows or runs for ever.
 
-The claims are in [workgate.stet](workgate.stet) and [route.stet](route.stet), and are written in the
-terms of [terms.stet](terms.stet).
+The claims are in [workgate.stet](workgate.stet), [route.stet](route.stet) and
+[proved.stet](proved.stet), and are written in the terms of [terms.stet](terms.stet).
 
 ### Where the proofs stop
 - They assume that Stet's standard library keeps its own claims, as for maps, sorting and Durations.
 - They say nothing about speed, or about running out of memory.
-- They know only what you report. If a finished step is never reported, its room stays taken.
+- They know only what you report. If a finished step is never reported, its room stays taken. If
+  it's reported twice, and the job is at that stage again, the second report finishes that visit too.
+- They set no bound on how far early releases take a stage over its limit.
 - They don't say that every job is released in the end. Smaller jobs can keep overtaking a large one.
 - The demo and the benchmark aren't proved.
 

@@ -2,6 +2,7 @@
 // file is only here for its proofs, and the package's users can't import it.
 import ./workgate { Shop, Step }
 
+// This needs a case for each public method of a Shop.
 pub type Call =
   | add_stage(Text, Duration, Duration?)
   | set_limit(Text, Duration)

@@ -39,7 +39,8 @@ pub data Bottleneck {
   stage: Text,
   // What the job would add to the stage's load.
   needed: Duration,
-  // How far the load has to fall, or the limit to rise, for the job to fit there.
+  // How far the load has to fall, or the limit to rise, for the job to fit there. If `needed` is
+  // more than the limit, even a load of 0 isn't enough.
   shortfall: Duration,
 }
 
