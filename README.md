@@ -28,7 +28,7 @@ fn main() {
     Console.print("rail waits for {bottleneck.stage}")
   }
 
-  // The saw now has nothing to do, so it's fed although there's still no room at weld.
+  // The saw now has nothing to do, so it's fed although weld has too little room for the rail.
   shop.finish_step("gate", "saw")
   for release in shop.review() { Console.print("start {release.job} ({release.kind})") }
 }
@@ -65,9 +65,13 @@ Only `review` releases jobs, so call it after each change, or on a timer. A bad 
   each job that keeps all of its stages within their limits, and passes over the others.
 - **Early releases.** A stage's *queue* is the work that's standing at it now, with no discount. If
   that's still `feed_at` or less after the ordinary releases, the stage is *idle*, and gets the most
-  urgent jobs that start there until it isn't, whatever the limits. Use `feed_at: 30m` to feed it
-  half an hour before it runs dry. Use `feed_at: none` for a stage that may stand idle, such as a
-  fast one that would flood a slow one after it. A limit of 0 doesn't stop early releases.
+  urgent jobs that start there and aren't held back, until it isn't idle or there are none. Use
+  `feed_at: 30m` to feed it half an hour before it runs dry, or `feed_at: none` for a stage that may
+  stand idle.
+- **Held back.** A stage is *full* when its load is at or over its limit, so a limit of 0 is always
+  full. A job is *held back* while any step after its first is at a full stage, even a later visit to
+  its own first stage. The first step never holds it back. That's judged just before each release, so
+  one early release may still take a stage from under its limit to over it.
 - **Bottleneck.** A blocked job names the stage that it would take furthest over its limit.
 
 The jobs in a shop can add up to as much work as a Duration holds, which is about 36,000 years. A

@@ -67,7 +67,7 @@ proof fn nobody_jumps(start: Shop, releases: [Release], end: Shop, release: Rele
   require start.leads_to(releases, end) and releases.has(release)
   claim end.jobs.has(release.job)
   claim every _, waiting in end.jobs {
-    not end.jobs[release.job].jumps_ahead_of(waiting, release.kind)
+    not end.jumps_ahead(end.jobs[release.job], waiting, release.kind)
   }
 
   prove start.is_in_turn(releases) and end.follows(start, releases)
@@ -81,7 +81,7 @@ proof fn nobody_jumps(start: Shop, releases: [Release], end: Shop, release: Rele
     }
 
     prove every id, waiting in end.jobs {
-      if end.jobs[release.job].jumps_ahead_of(waiting, release.kind) {
+      if end.jumps_ahead(end.jobs[release.job], waiting, release.kind) {
         start.allows_after(releases[..at], release.kind, id)
       }
     }

@@ -63,6 +63,7 @@ spec fn Shop.allows(self, kind: ReleaseKind, job: Job) -> Bool {
     :early => @stages.get(job.route.steps[0].stage) is some(first)
       and first.feed_at is some(mark)
       and first.queue <= mark
+      and every name, stage in @stages { not job.visits_later(name) or stage.load < stage.limit }
   }
 }
 
@@ -108,6 +109,9 @@ spec fn Shop.allows_after(self, earlier: [Release], kind: ReleaseKind, id: Str) 
       :early => @stages.get(job.route.steps[0].stage) is some(first)
         and first.feed_at is some(mark)
         and first.queue + @queue_from(earlier, job.route.steps[0].stage) <= mark
+        and every name, stage in @stages {
+          not job.visits_later(name) or stage.load + @load_from(earlier, name) < stage.limit
+        }
     }
 }
 
@@ -194,11 +198,15 @@ spec fn Shop.is_overloaded_by(self, job: Job) -> Bool {
 }
 
 // The rival is more urgent and still waits, though it could have gone in this job's place: it needs
-// no more room at any stage, or it starts at the stage that was fed.
-spec fn Job.jumps_ahead_of(self, rival: Job, kind: ReleaseKind) -> Bool {
-  not rival.is_released and rival.outranks(self) and match kind {
-    :ordinary => every stage: Text { rival.contribution(stage) <= @contribution(stage) }
-    :early => rival.route.steps[0].stage == @route.steps[0].stage
+// no more room at any stage, or it starts at the stage that was fed and goes on to no full stage
+// that the job doesn't go on to as well.
+spec fn Shop.jumps_ahead(self, job: Job, rival: Job, kind: ReleaseKind) -> Bool {
+  not rival.is_released and rival.outranks(job) and match kind {
+    :ordinary => every stage: Text { rival.contribution(stage) <= job.contribution(stage) }
+    :early => rival.route.steps[0].stage == job.route.steps[0].stage
+      and every name, stage in @stages {
+        if rival.visits_later(name) { stage.load < stage.limit or job.visits_later(name) }
+      }
   }
 }
 
@@ -243,6 +251,11 @@ spec fn Job.outranks(self, rival: Job) -> Bool {
 
 spec fn Job.contribution(self, stage: Str) -> Int {
   route.contribution(@route.steps, @route.done, stage)
+}
+
+// Whether any step after the job's first is at this stage.
+spec fn Job.visits_later(self, stage: Str) -> Bool {
+  any at in 1..@route.steps.size { @route.steps[at].stage == stage }
 }
 
 spec fn Job.load_on(self, stage: Str) -> Int {

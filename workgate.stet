@@ -23,7 +23,7 @@ pub data Release { job: Text, first_stage: Text, kind: ReleaseKind }
 pub type ReleaseKind =
   // Every stage on the job's route had room for it.
   | ordinary
-  // The job didn't fit, but its first stage was idle.
+  // The job didn't fit, but its first stage was idle, and no later step was at a full stage.
   | early
 
 pub type JobStatus =
@@ -260,8 +260,9 @@ pub fn Shop.cancel(edit self, id: Str) fails Refusal {
 }
 
 // Goes through the pool, most urgent job first, and releases each job that fits. Any stage that's
-// still idle is then fed with the most urgent jobs that start there, until it isn't. Returns the
-// releases in the order that they were made.
+// still idle is then fed with the most urgent jobs that start there, until it isn't. That passes
+// over a job while any step after its first is at a full stage. Returns the releases in the order
+// that they were made.
 pub fn Shop.review(edit self) -> List<Release> {
   // Apart from what the early releases add, no stage is pushed over its limit, or further over it.
   claim every name, stage in @stages {
@@ -287,7 +288,7 @@ pub fn Shop.review(edit self) -> List<Release> {
 
   // Nobody jumps the queue: a job is never left waiting for one that's less urgent and no easier.
   claim every release in result {
-    every _, waiting in @jobs { not @jobs[release.job].jumps_ahead_of(waiting, release.kind) }
+    every _, waiting in @jobs { not @jumps_ahead(@jobs[release.job], waiting, release.kind) }
   } by {
     nobody_jumps(old self, result, self, release)
   }
@@ -338,6 +339,7 @@ fn Shop.may_release(self, id: Str, kind: ReleaseKind) -> Bool {
   match kind {
     :ordinary => job.route.shares.all((name, share) => share <= @stages[name].room())
     :early => @stages[job.route.stage()].is_idle()
+      and not job.route.steps[1..].any(step => @stages[step.stage].is_full())
   }
 }
 
@@ -347,6 +349,8 @@ fn Stage.room(self) -> Int {
 
   @limit - @load
 }
+
+fn Stage.is_full(self) -> Bool { @load >= @limit }
 
 fn Stage.is_idle(self) -> Bool { @feed_at is some(mark) and @queue <= mark }
 

@@ -3,14 +3,14 @@ import ./helpers { day, loads, metal_shop, review, steps }
 
 test "an idle stage gets just the most urgent job that starts there" {
   var shop = metal_shop()
-  shop.add_job("later", day(3), steps([("saw", 1h), ("weld", 2h)]))
-  shop.add_job("urgent", day(2), steps([("saw", 1h), ("weld", 8h)]))
-  shop.add_job("hog", day(1), steps([("weld", 10h)]))
+  shop.add_job("later", day(3), steps([("saw", 11h), ("weld", 2h)]))
+  shop.add_job("urgent", day(2), steps([("saw", 11h), ("weld", 8h)]))
+  shop.add_job("hinge", day(1), steps([("weld", 1h)]))
   expect shop.review() == [
-    Release { job: "hog", first_stage: "weld", kind: :ordinary },
+    Release { job: "hinge", first_stage: "weld", kind: :ordinary },
     Release { job: "urgent", first_stage: "saw", kind: :early },
   ]
-  expect loads(shop) == [1h, 14h, 0h]
+  expect loads(shop) == [11h, 5h, 0h]
   expect review(edit shop).is_empty()
   shop.finish_step("urgent", "saw")
   expect review(edit shop) == ["later!"]

@@ -62,6 +62,14 @@ fn Order.status(self, stages: Map<Text, StageStatus>) -> JobStatus {
   status
 }
 
+fn Order.is_held_back(self, stages: Map<Text, StageStatus>) -> Bool {
+  for index, step in @steps {
+    if index > 0 and stages[step.stage].load >= stages[step.stage].limit { return true }
+  }
+
+  false
+}
+
 fn Model.pool(self) -> List<Order> {
   @orders.filter(order => not order.is_released).sorted_by(order => order.due)
 }
@@ -74,7 +82,9 @@ fn Model.next_release(self) -> Release? {
       first_stage = order.steps[0].stage
       may_go = match kind {
         :ordinary => order.status(stages) == :fits
-        :early => @marks.get(first_stage) is some(mark) and stages[first_stage].queue <= mark
+        :early => @marks.get(first_stage) is some(mark)
+          and stages[first_stage].queue <= mark
+          and not order.is_held_back(stages)
       }
 
       if may_go { return Release { job: order.id, first_stage, kind } }

@@ -1,7 +1,6 @@
-// What today's answers to the open questions in NOTES.md can cost. The spec allows each of these,
-// so change a test here when the owner chooses another answer.
+// What the decisions in NOTES.md can cost. The owner has accepted each of these.
 import workgate { Bottleneck }
-import ./helpers { day, loads, metal_shop, review, steps }
+import ./helpers { day, metal_shop, review, steps }
 
 test "a repeated report finishes a second visit to the stage, and frees its room" {
   var shop = metal_shop()
@@ -23,19 +22,6 @@ test "a trickle of small jobs holds back an urgent one that's larger than the li
   }
 
   expect review(edit shop) == ["urgent!"]
-}
-
-test "a fast first stage empties the whole pool into a slow one" {
-  var shop = metal_shop()
-  for number in 0..100 {
-    shop.add_job("{number}", day(1), steps([("saw", 1m), ("weld", 8h)]))
-  }
-
-  for _ in 0..100 {
-    for release in shop.review() { shop.finish_step(release.job, "saw") }
-  }
-
-  expect shop.pool().is_empty() and loads(shop) == [0h, 400h, 0h]
 }
 
 test "a passing shortage is named before a stage whose limit the job can never meet" {
