@@ -29,7 +29,7 @@ fn main() {
   }
 
   // The saw now has nothing to do, so it's fed although weld has too little room for the rail.
-  shop.finish_step("gate", "saw")
+  shop.finish_step("gate", "saw", step: 1)
   for release in shop.review() { Console.print("start {release.job} ({release.kind})") }
 }
 ```
@@ -47,8 +47,8 @@ This prints:
 | `add_stage(name, limit, feed_at = 0s)` | Adds a stage. |
 | `add_job(id, due, steps)` | Puts a job in the pool. Each step needs some work, and a route may revisit a stage. |
 | `review()` | Releases jobs, and returns them in order, each marked `ordinary` or `early`. |
-| `finish_step(id, stage)` | Frees the step's room, and returns the next stage. After its last step, a job is forgotten. |
-| `report_work_left(id, stage, left)` | Says how much of the current step is left. That changes the queue, and not the load. |
+| `finish_step(id, stage, step = none)` | Frees the step's room, and returns the next stage. After its last step, a job is forgotten. |
+| `report_work_left(id, stage, left, step = none)` | Says how much of the current step is left. That changes the queue, and not the load. |
 | `job(id)` | Says that a job `fits`, is `blocked` by a bottleneck, or is `at` a stage. |
 | `stage(name)` | Returns a stage's limit, load and queue. |
 | `pool()` | Lists the waiting jobs, most urgent first. |
@@ -56,6 +56,12 @@ This prints:
 
 Only `review` releases jobs, so call it after each change, or on a timer. A bad call fails with a
 `Refusal`.
+
+**Give the step's number in each report.** `step` counts from 1 along the route. If the job is at that
+stage but on another step, the report is refused with `job_is_on_step`, which holds the number of the
+step that it's on. Without a number, a report that's repeated or late is taken to be about the job's
+current visit to the stage, and can finish work that hasn't been done. A number can't protect a new job
+that reuses an old one's id, so don't reuse an id while reports about it may still arrive.
 
 ## How it decides
 - **Load.** The nth step of a route contributes 1/n of its work to its stage's load, from the job's

@@ -10,8 +10,8 @@ pub type Call =
   | set_due(Text, Moment)
   | cancel(Text)
   | review
-  | finish_step(Text, Text)
-  | report_work_left(Text, Text, Duration)
+  | finish_step(Text, Text, Int?)
+  | report_work_left(Text, Text, Duration, Int?)
   | job(Text)
   | stage(Text)
   | pool
@@ -28,8 +28,8 @@ pub fn make_any_call(edit shop: Shop, call: Call) {
     :set_due(id, due) => shop.set_due(id, due)
     :cancel(id) => shop.cancel(id)
     :review => _ = shop.review()
-    :finish_step(id, stage) => _ = shop.finish_step(id, stage)
-    :report_work_left(id, stage, left) => shop.report_work_left(id, stage, left)
+    :finish_step(id, stage, step) => _ = shop.finish_step(id, stage, step)
+    :report_work_left(id, stage, left, step) => shop.report_work_left(id, stage, left, step)
     :job(id) => _ = shop.job(id)
     :stage(name) => _ = shop.stage(name)
     :pool => _ = shop.pool()

@@ -15,6 +15,9 @@ pub type Refusal =
   | not_released(Text)
   // The report named another stage. This holds the one that the job is at.
   | job_is_at(Text)
+  // The report had the right stage but another step's number. This holds the number of the step
+  // that the job is on, counting from 1.
+  | job_is_on_step(Int)
   // This holds the work that the step was given.
   | work_left_out_of_range(Duration)
 
@@ -33,6 +36,7 @@ pub Refusal is Shown {
       :too_many_jobs => "the shop has taken as many jobs as it can number"
       :not_released(job) => "{job} is still in the pool"
       :job_is_at(stage) => "the job is at {stage}, and not at the stage that was reported"
+      :job_is_on_step(step) => "the job is on step {step}, and not on the step that was reported"
       :work_left_out_of_range(work) => "the work left has to be from 0 to the step's {work}"
     }
   }

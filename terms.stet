@@ -44,12 +44,13 @@ spec fn Shop.is_fault_of_steps(self, reason: Refusal, steps: [Step]) -> Bool {
   }
 }
 
-// What the refusal says is true of a report that this job is at this stage.
-spec fn Shop.is_fault_of_report(self, reason: Refusal, id: Str, stage: Str) -> Bool {
+// What the refusal says is true of a report that this job is at this stage, on this step.
+spec fn Shop.is_fault_of_report(self, reason: Refusal, id: Str, stage: Str, step: Int?) -> Bool {
   job = @jobs.get(id) else return reason is :unknown_job(named) and named == id
   match reason {
     :not_released(named) => named == id and not job.is_released
     :job_is_at(actual) => actual != stage and job.is_at(actual)
+    :job_is_on_step(actual) => job.is_at(stage) and job.is_on(actual) and not job.is_on(step)
     else => false
   }
 }
@@ -264,6 +265,11 @@ spec fn Job.load_on(self, stage: Str) -> Int {
 
 spec fn Job.is_at(self, stage: Str) -> Bool {
   @is_released and @route.steps.get(@route.done) is some(step) and step.stage == stage
+}
+
+// The job has finished just the steps before the one with this number, if a number is given.
+spec fn Job.is_on(self, step: Int?) -> Bool {
+  if step is some(number) { @route.done == number - 1 } else { true }
 }
 
 // This is the same job on the same route, and differs only in how far along it is.

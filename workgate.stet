@@ -374,8 +374,12 @@ fn Shop.release(edit self, id: Str, kind: ReleaseKind) -> Release {
 
 // Reports that a job has finished its step at `stage`, which frees the room that the step took.
 // Returns the job's next stage, or none if that was its last, and the shop has now forgotten it.
-pub fn Shop.finish_step(edit self, id: Str, stage: Str) -> ignorable Text? fails Refusal {
-  claim succeeds == ((old @jobs).get(id) is some(job) and job.is_at(stage))
+//
+// Give the step's number too, counting from 1 along the route. Without it, a report that arrives
+// twice can finish a later visit to the same stage.
+pub fn Shop.finish_step(edit self, id: Str, stage: Str, step: Int? = none) -> ignorable Text?
+    fails Refusal {
+  claim succeeds == ((old @jobs).get(id) is some(job) and job.is_at(stage) and job.is_on(step))
   claim if fails { identical(self, old self) }
   claim if succeeds and (old @jobs).get(id) is some(before) {
     if before.route.steps.get(before.route.done + 1) is some(next) {
@@ -389,10 +393,10 @@ pub fn Shop.finish_step(edit self, id: Str, stage: Str) -> ignorable Text? fails
     }
   }
 
-  claim if fails reason { @is_fault_of_report(reason, id, stage) }
+  claim if fails reason { @is_fault_of_report(reason, id, stage, step) }
   claim @keeps_other_jobs(old self, id)
 
-  @check_is_at(id, stage)
+  @check_is_at(id, stage, step)
   if @jobs[id].route.is_on_last_step() {
     @remove(id)
     return none
@@ -427,10 +431,14 @@ fn move_on(edit stages: Map<Text, Stage>, edit job: Job) {
 
 // Reports how much work is left of a job's step at `stage`, so that a review can tell that the
 // stage is about to go idle. The step counts in full toward the load until it's finished.
-pub fn Shop.report_work_left(edit self, id: Str, stage: Str, left: Duration) fails Refusal {
+//
+// Give the step's number too, as for `finish_step`, or a late report can change a later visit.
+pub fn Shop.report_work_left(edit self, id: Str, stage: Str, left: Duration, step: Int? = none)
+    fails Refusal {
   claim succeeds
     == ((old @jobs).get(id) is some(job)
       and job.is_at(stage)
+      and job.is_on(step)
       and 0s <= left <= job.route.steps[job.route.done].work)
   claim if fails { identical(self, old self) }
   claim if succeeds and (old @jobs).get(id) is some(before) {
@@ -445,14 +453,14 @@ pub fn Shop.report_work_left(edit self, id: Str, stage: Str, left: Duration) fai
       :work_left_out_of_range(work) => @jobs.get(id) is some(job)
         and work == job.route.steps[job.route.done].work
         and (left < 0s or left > work)
-      else => @is_fault_of_report(reason, id, stage)
+      else => @is_fault_of_report(reason, id, stage, step)
     }
   }
 
   claim every name, after in @stages { (old @stages).get(name)?.load == after.load }
   claim @keeps_other_jobs(old self, id)
 
-  @check_is_at(id, stage)
+  @check_is_at(id, stage, step)
   proof totals_are_in_range(self)
   edit job = @jobs[id]
   work = job.route.steps[job.route.done].work
@@ -461,10 +469,12 @@ pub fn Shop.report_work_left(edit self, id: Str, stage: Str, left: Duration) fai
   job.route.set_work_left(left)
 }
 
-fn Shop.check_is_at(self, id: Str, stage: Str) fails Refusal {
+fn Shop.check_is_at(self, id: Str, stage: Str, step: Int?) fails Refusal {
   job = @jobs.get(id) else fail :unknown_job(id)
   if not job.is_released { fail :not_released(id) }
   if job.route.stage() != stage { fail :job_is_at(job.route.stage()) }
+  current = job.route.done + 1
+  if step is some(number) and number != current { fail :job_is_on_step(current) }
 }
 
 // Forgets a job, and gives back whatever room it still takes.

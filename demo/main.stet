@@ -70,7 +70,7 @@ fn main() {
   while floor.lines.any((_, line) => not line.is_empty()) {
     hour += 1
     for (stage, ticket) in floor.work_an_hour() {
-      if shop.finish_step(ticket.order.id, stage) is some(next) {
+      if shop.finish_step(ticket.order.id, stage, step: ticket.step + 1) is some(next) {
         floor.send(next, Ticket { order: ticket.order, step: ticket.step + 1 })
       } else {
         Console.print("hour {hour}: finished {ticket.order.id}")

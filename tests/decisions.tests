@@ -2,7 +2,7 @@
 import workgate { Bottleneck }
 import ./helpers { day, metal_shop, review, steps }
 
-test "a repeated report finishes a second visit to the stage, and frees its room" {
+test "a repeated report with no number finishes a second visit to the stage, and frees its room" {
   var shop = metal_shop()
   shop.add_job("gate", day(1), steps([("paint", 4h), ("paint", 12h)]))
   shop.add_job("rail", day(2), steps([("paint", 10h)]))

@@ -142,16 +142,17 @@ fn Model.find(self, id: Str) -> Int fails Refusal {
   @orders.find_where(order => order.id == id) else fail :unknown_job(id)
 }
 
-fn Model.find_at(self, id: Str, stage: Str) -> Int fails Refusal {
+fn Model.find_at(self, id: Str, stage: Str, step: Int?) -> Int fails Refusal {
   index = @find(id)
   order = @orders[index]
   if not order.is_released { fail :not_released(id) }
   if order.steps[order.done].stage != stage { fail :job_is_at(order.steps[order.done].stage) }
+  if step is not none and step != order.done + 1 { fail :job_is_on_step(order.done + 1) }
   index
 }
 
-fn Model.finish_step(edit self, id: Str, stage: Str) -> Text? fails Refusal {
-  index = @find_at(id, stage)
+fn Model.finish_step(edit self, id: Str, stage: Str, step: Int?) -> Text? fails Refusal {
+  index = @find_at(id, stage, step)
   edit order = @orders[index]
   order.done += 1
   order.worked = 0s
@@ -160,8 +161,9 @@ fn Model.finish_step(edit self, id: Str, stage: Str) -> Text? fails Refusal {
   none
 }
 
-fn Model.report_work_left(edit self, id: Str, stage: Str, left: Duration) fails Refusal {
-  index = @find_at(id, stage)
+fn Model.report_work_left(edit self, id: Str, stage: Str, left: Duration, step: Int?)
+    fails Refusal {
+  index = @find_at(id, stage, step)
   edit order = @orders[index]
   work = order.steps[order.done].work
   if left < 0s or left > work { fail :work_left_out_of_range(work) }
@@ -182,8 +184,15 @@ type Positive = Int where 1 <= it <= 13
 type Visit { pick: u8, work: Positive }
 type Settings { limit: Small, feed_at: Small? }
 
-// A report names the stage that the job is at, unless it's given another.
-type Change = finish_step(Station?) | work_left(Station?, Small) | set_due(Small) | cancel
+// A report names the stage that the job is at, unless it's given another. If it has an Offset,
+// it also gives a step's number, which is that far from the right one.
+type Offset = Int where -2 <= it <= 2
+
+type Change =
+  | finish_step(Station?, Offset?)
+  | work_left(Station?, Small, Offset?)
+  | set_due(Small)
+  | cancel
 
 // A u8 picks one of the stages or jobs that are in the shop, so that most calls are good ones. A
 // stray event may name any. A new job takes the id that it's given, or else a fresh one.
@@ -205,26 +214,28 @@ fn agree(in_shop: fn() fails Refusal, in_model: fn() fails Refusal) {
 }
 
 fn change_both(edit shop: Shop, edit model: Model, id: Str, change: Change, unit: Duration) {
-  current = model.orders
+  (current, number) = model.orders
       .first_where(order => order.id == id)
-      .map(it => copy it.steps[it.done].stage)
-    else "saw"
+      .map(it => (copy it.steps[it.done].stage, it.done + 1))
+    else ("saw", 1)
   match change {
-    :finish_step(station) => {
+    :finish_step(station, offset) => {
       stage = station?.name else current
+      step = offset.map(distance => number + distance)
       var next: Text? = none, expected: Text? = none
       agree(
-        () => { next = shop.finish_step(id, stage) },
-        () => { expected = model.finish_step(id, stage) },
+        () => { next = shop.finish_step(id, stage, step) },
+        () => { expected = model.finish_step(id, stage, step) },
       )
 
       expect next == expected
     }
-    :work_left(station, left) => {
+    :work_left(station, left, offset) => {
       stage = station?.name else current
+      step = offset.map(distance => number + distance)
       agree(
-        () => shop.report_work_left(id, stage, left * unit),
-        () => model.report_work_left(id, stage, left * unit),
+        () => shop.report_work_left(id, stage, left * unit, step),
+        () => model.report_work_left(id, stage, left * unit, step),
       )
     }
     :set_due(due) => agree(() => shop.set_due(id, day(due)), () => model.set_due(id, due))
@@ -324,11 +335,17 @@ fn random_job(edit rng: random.Rng) -> Event {
 
 fn random_change(edit rng: random.Rng) -> Change {
   station: Station? = if rng.below(10) == 0 { random_station(edit rng) } else { none }
+  offset: Offset? = match rng.below(8) {
+    0 => rng.below(5) - 2
+    1..=4 => 0
+    else => none
+  }
+
   match rng.below(21) {
     0 => :cancel
     1 => :set_due(random_small(edit rng))
-    2..=5 => :work_left(station, random_small(edit rng))
-    else => :finish_step(station)
+    2..=5 => :work_left(station, random_small(edit rng), offset)
+    else => :finish_step(station, offset)
   }
 }
 
