@@ -50,9 +50,9 @@ This prints:
 | `finish_step(id, stage, step = none)` | Frees the step's room, and returns the next stage. After its last step, a job is forgotten. |
 | `report_work_left(id, stage, left, step = none)` | Says how much of the current step is left. That changes the queue, and not the load. |
 | `job(id)` | Says that a job `fits`, is `blocked` by a bottleneck, or is `at` a stage. |
-| `stage(name)` | Returns a stage's limit, load and queue. |
+| `stage(name)` | Returns a stage's limit, feed mark (`feed_at`), load and queue. |
 | `pool()` | Lists the waiting jobs, most urgent first. |
-| `set_limit(name, limit)`, `set_due(id, due)`, `cancel(id)` | Change the plan. A lower limit calls no job back. |
+| `set_limit(name, limit)`, `set_feed_at(name, feed_at)`, `set_due(id, due)`, `cancel(id)` | Change the plan. A new limit or mark calls no job back. |
 
 Only `review` releases jobs, so call it after each change, or on a timer. A bad call fails with a
 `Refusal`.
@@ -62,6 +62,18 @@ stage but on another step, the report is refused with `job_is_on_step`, which ho
 step that it's on. Without a number, a report that's repeated or late is taken to be about the job's
 current visit to the stage, and can finish work that hasn't been done. A number can't protect a new job
 that reuses an old one's id, so don't reuse an id while reports about it may still arrive.
+
+**To close a stage,** as when its machine breaks down, give it a limit of 0 and a mark of none. No job
+that visits it is then released, though those that are out already carry on. A limit of 0 isn't enough,
+since the stage would still be fed with jobs that start there.
+
+    shop.set_limit("weld", 0s)
+    shop.set_feed_at("weld", none)
+
+To open it again, put both back. `stage(name)` tells you what they are before you close it.
+
+    shop.set_limit("weld", 4h)
+    shop.set_feed_at("weld", 0s)
 
 ## How it decides
 - **Load.** The nth step of a route contributes 1/n of its work to its stage's load, from the job's

@@ -6,6 +6,7 @@ import ./workgate { Shop, Step }
 pub type Call =
   | add_stage(Text, Duration, Duration?)
   | set_limit(Text, Duration)
+  | set_feed_at(Text, Duration?)
   | add_job(Text, Moment, List<Step>)
   | set_due(Text, Moment)
   | cancel(Text)
@@ -24,6 +25,7 @@ pub fn make_any_call(edit shop: Shop, call: Call) {
   match call {
     :add_stage(name, limit, feed_at) => shop.add_stage(name, limit, feed_at)
     :set_limit(name, limit) => shop.set_limit(name, limit)
+    :set_feed_at(name, feed_at) => shop.set_feed_at(name, feed_at)
     :add_job(id, due, steps) => shop.add_job(id, due, steps)
     :set_due(id, due) => shop.set_due(id, due)
     :cancel(id) => shop.cancel(id)

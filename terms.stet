@@ -25,6 +25,14 @@ spec fn same_settings(after: Map<Text, Stage>, before: Map<Text, Stage>) -> Bool
 
 spec fn Stage.settings(self) -> (Amount, Amount?) { (@limit, @feed_at) }
 
+spec fn Stage.has_mark(self, feed_at: Duration?) -> Bool {
+  if feed_at is some(mark) {
+    @feed_at is some(kept) and kept == mark.micros()
+  } else {
+    @feed_at is none
+  }
+}
+
 spec fn Stage.is_in_range(self) -> Bool { 0 <= @load <= max_work and 0 <= @queue <= max_work }
 
 spec fn Shop.accepts(self, steps: [Step]) -> Bool {

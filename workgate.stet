@@ -46,6 +46,8 @@ pub data Bottleneck {
 
 pub data StageStatus {
   limit: Duration,
+  // The stage is idle while its queue is this or less. With none, it's never fed early.
+  feed_at: Duration?,
   // The discounted work that released jobs have yet to finish here.
   load: Duration,
   // The work that's left of the steps that jobs are on here now, with no discount.
@@ -89,7 +91,7 @@ pub type Shop {
   claim every _, job in @jobs { job.arrival < @arrivals }
   // The rule about limits can't be kept by moving a limit, nor a stage made idle by moving its
   // mark.
-  claim every method except [add_stage, set_limit] { @keeps_stage_settings(old self) }
+  claim every method except [add_stage, set_limit, set_feed_at] { @keeps_stage_settings(old self) }
   // Only a review releases a job, and nothing puts one back in the pool to be released again.
   claim every pub method except [review] {
     every id, job in @jobs {
@@ -128,13 +130,7 @@ pub fn Shop.add_stage(edit self, name: Str, limit: Duration, feed_at: Duration? 
   claim if fails { identical(self, old self) }
   claim succeeds == (not (old @stages).has(name) and limit >= 0s and (feed_at else 0s) >= 0s)
   claim if succeeds {
-    @stages.get(name) is some(stage)
-      and stage.limit == limit.micros()
-      and if feed_at is some(mark) {
-        stage.feed_at is some(kept) and kept == mark.micros()
-      } else {
-        stage.feed_at is none
-      }
+    @stages.get(name) is some(stage) and stage.limit == limit.micros() and stage.has_mark(feed_at)
   }
 
   claim if fails reason {
@@ -182,6 +178,34 @@ pub fn Shop.set_limit(edit self, name: Str, limit: Duration) fails Refusal {
   edit stage = @stages.get(name) else fail :unknown_stage(name)
   if limit < 0s { fail :negative_limit(name) }
   stage.limit = limit.micros()
+}
+
+// Changes a stage's feed mark, which is as in `add_stage`. No job is released or called back.
+//
+// A mark of none and a limit of 0 close the stage, so that no job that visits it is released.
+pub fn Shop.set_feed_at(edit self, name: Str, feed_at: Duration?) fails Refusal {
+  claim succeeds == ((old @stages).has(name) and (feed_at else 0s) >= 0s)
+  claim if succeeds {
+    @stages.get(name) is some(stage)
+      and stage.has_mark(feed_at)
+      and stage == Stage { ..(old @stages)[name], feed_at: stage.feed_at }
+  }
+
+  claim if fails { identical(self, old self) }
+  claim if fails reason {
+    match reason {
+      :unknown_stage(named) => named == name and not @stages.has(name)
+      :negative_feed_mark(named) => named == name and @stages.has(name) and (feed_at else 0s) < 0s
+      else => false
+    }
+  }
+
+  claim @keeps_other_stages(old self, name)
+  claim identical(@jobs, old @jobs)
+
+  edit stage = @stages.get(name) else fail :unknown_stage(name)
+  if feed_at is some(mark) and mark < 0s { fail :negative_feed_mark(name) }
+  stage.feed_at = feed_at?.micros()
 }
 
 // Puts a job in the pool. Its steps are done in order, and may visit a stage more than once.
@@ -565,6 +589,7 @@ pub fn Shop.stage(self, name: Str) -> StageStatus? {
   claim (result is not none) == @stages.has(name)
   claim if result is some(status) {
     status.limit.micros() == @stages[name].limit
+      and @stages[name].has_mark(status.feed_at)
       and status.load.micros() == @jobs.values().sum(job => job.load_on(name))
       and status.queue.micros() == @jobs.values().sum(job => job.queued_at(name))
   }
@@ -573,6 +598,7 @@ pub fn Shop.stage(self, name: Str) -> StageStatus? {
   stage = try @stages.get(name)
   StageStatus {
     limit: to_duration(stage.limit),
+    feed_at: stage.feed_at.map(mark => to_duration(mark)),
     load: to_duration(stage.load),
     queue: to_duration(stage.queue),
   }

@@ -1,3 +1,4 @@
+import workgate { Shop, StageStatus }
 import ./helpers { day, loads, metal_shop, review, steps }
 
 test "a lower limit calls no job back, and a higher one lets more out" {
@@ -19,6 +20,44 @@ test "a new limit leaves the stage's feed mark as it was" {
   expect review(edit shop) == ["a!"]
   shop.report_work_left("a", "kiln", 2h)
   expect review(edit shop) == ["b!"]
+}
+
+test "a new feed mark is reported at once, and used at the next review" {
+  var shop = Shop.new()
+  shop.add_stage("saw", limit: 2h, feed_at: none)
+  for id in ["A", "B"] { shop.add_job(id, day(1), steps([("saw", 2h)])) }
+  expect review(edit shop) == ["A"]
+  shop.report_work_left("A", "saw", 20m)
+  expect review(edit shop).is_empty()
+  shop.set_feed_at("saw", 30m)
+  expect shop.stage("saw") == StageStatus { limit: 2h, feed_at: 30m, load: 2h, queue: 20m }
+  expect shop.pool() == ["B"]
+  expect review(edit shop) == ["B!"]
+  shop.set_feed_at("saw", none)
+  expect shop.stage("saw") == StageStatus { limit: 2h, feed_at: none, load: 4h, queue: 140m }
+  expect shop.job("B") == :at("saw")
+}
+
+test "a mark is refused for an unknown stage, and then for being negative" {
+  var shop = metal_shop()
+  expect shop.set_feed_at("saw", each(-1s, -1us)) fails :negative_feed_mark("saw")
+  marks: List<Duration?> = [30m, 0s, -1s, none]
+  for mark in marks {
+    expect shop.set_feed_at("drill", mark) fails :unknown_stage("drill")
+  }
+
+  expect shop.stage("saw") == StageStatus { limit: 10h, feed_at: 0s, load: 0h, queue: 0h }
+}
+
+test "a limit of 0 and a mark of none close a stage, until it's given a limit again" {
+  var shop = metal_shop()
+  shop.set_limit("weld", 0s)
+  shop.set_feed_at("weld", none)
+  shop.add_job("A", day(1), steps([("weld", 1h)]))
+  shop.add_job("B", day(2), steps([("saw", 1h), ("weld", 1h)]))
+  expect review(edit shop).is_empty()
+  shop.set_limit("weld", 10h)
+  expect review(edit shop) == ["A", "B"]
 }
 
 test "a new due date moves a job in the pool, and a tie still goes by arrival" {

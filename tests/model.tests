@@ -40,7 +40,7 @@ fn Model.stage(self, name: Str) -> StageStatus {
     if current.stage == name { queue += current.work - order.worked }
   }
 
-  StageStatus { limit: @limits[name], load, queue }
+  StageStatus { limit: @limits[name], feed_at: @marks.get(name), load, queue }
 }
 
 fn Model.stages(self) -> Map<Text, StageStatus> {
@@ -124,6 +124,16 @@ fn Model.set_limit(edit self, name: Str, limit: Duration) fails Refusal {
   @limits[name] = limit
 }
 
+fn Model.set_feed_at(edit self, name: Str, mark: Duration?) fails Refusal {
+  if not @limits.has(name) { fail :unknown_stage(name) }
+  if mark is some(amount) {
+    if amount < 0s { fail :negative_feed_mark(name) }
+    @marks[name] = amount
+  } else {
+    _ = @marks.swap_remove(name)
+  }
+}
+
 fn Model.add_job(edit self, id: Str, due: Int, steps: List<Step>) fails Refusal {
   if @orders.any(order => order.id == id) { fail :duplicate_job(id) }
   if steps.is_empty() { fail :empty_route }
@@ -199,6 +209,7 @@ type Change =
 type Event =
   | add_stage(Station, Settings)
   | set_limit(Station, Small)
+  | set_feed_at(Station, Small?)
   | add_job(Small?, Small, Visit, List<Visit>)
   | stray_job(Small, List<(Station, Small)>)
   | review
@@ -263,6 +274,13 @@ fn compare(events: [Event], units: [Duration]) {
         () => shop.set_limit(station.name, amount * 2 * unit),
         () => model.set_limit(station.name, amount * 2 * unit),
       )
+      :set_feed_at(station, feed_at) => {
+        mark = feed_at.map(amount => amount * unit)
+        agree(
+          () => shop.set_feed_at(station.name, mark),
+          () => model.set_feed_at(station.name, mark),
+        )
+      }
       :add_job(given, due, first, rest) => if not model.limits.is_empty() {
         id = if given is some(name) { "job {name}" } else { "{number}" }
         names = model.limits.keys()
@@ -350,7 +368,7 @@ fn random_change(edit rng: random.Rng) -> Change {
 }
 
 fn random_event(edit rng: random.Rng) -> Event {
-  match rng.below(36) {
+  match rng.below(37) {
     0..=4 => random_job(edit rng)
     5 => :stray_job(
       random_small(edit rng),
@@ -360,6 +378,7 @@ fn random_event(edit rng: random.Rng) -> Event {
     11 => :set_limit(random_station(edit rng), random_small(edit rng))
     12 => :add_stage(random_station(edit rng), random_settings(edit rng))
     13 => :stray_change(random_small(edit rng), random_change(edit rng))
+    14 => :set_feed_at(random_station(edit rng), random_settings(edit rng).feed_at)
     else => :change(u8(rng.below(256)), random_change(edit rng))
   }
 }
