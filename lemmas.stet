@@ -80,6 +80,14 @@ proof fn nobody_jumps(start: Shop, releases: [Release], end: Shop, release: Rele
           and releases[..at].count(other => other.job == id) == 0)
     }
 
+    // A stage that isn't full at the end wasn't full at this turn either.
+    prove releases == releases[..at] + releases[at..]
+    prove every name, stage in start.stages {
+      end.stages.get(name) is some(after)
+        and after.limit == stage.limit
+        and stage.load + start.load_from(releases[..at], name) <= after.load
+    }
+
     prove every id, waiting in end.jobs {
       if end.jumps_ahead(end.jobs[release.job], waiting, release.kind) {
         start.allows_after(releases[..at], release.kind, id)

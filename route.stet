@@ -118,3 +118,19 @@ spec fn counted_at(steps: [Step], index: Int, stage: Str) -> Int {
     0
   }
 }
+
+// No step is free, so each one that isn't finished has a share at its stage.
+pub proof fn every_step_counts(route: Route) {
+  claim every at in route.done..route.steps.size { route.shares.has(route.steps[at].stage) } by {
+    step_counts(route.steps, route.done, at)
+  }
+}
+
+// The same for one step, by induction on the steps before it.
+proof fn step_counts(steps: [Step], done: Int, at: Int) {
+  require 0 <= done <= at < steps.size and steps[at].work > 0s
+  claim contribution(steps, done, steps[at].stage) > 0
+  decreases at - done
+
+  if done < at { step_counts(steps, done + 1, at) }
+}

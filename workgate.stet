@@ -360,6 +360,7 @@ fn Shop.may_release(self, id: Str, kind: ReleaseKind) -> Bool {
   proof totals_are_in_range(self)
   job = @jobs[id]
   if job.is_released { return false }
+  proof route.every_step_counts(job.route)
   match kind {
     :ordinary => job.route.shares.all((name, share) => share <= @stages[name].room())
     :early => @stages[job.route.stage()].is_idle()
