@@ -37,6 +37,42 @@ proof fn turns_keep_a_limit(start: Shop, releases: [Release], name: Str) {
   }
 }
 
+// An early job meets this rule directly. An ordinary one had room for each step, and none is free.
+proof fn turn_avoids_full_stages(start: Shop, earlier: [Release], release: Release) {
+  require start.is_next_after(earlier, release)
+  claim start.avoids_full_stages(earlier, release)
+
+  job = start.jobs[release.job]
+  route.every_step_counts(job.route)
+  prove every at in 1..job.route.steps.size { job.visits_later(job.route.steps[at].stage) }
+}
+
+// A closed stage has no room for any step, is never idle, and is always full.
+proof fn closed_stays_closed(start: Shop, release: Release) {
+  require start.allowed(release)
+  claim start.avoids_closed_stages(release)
+
+  job = start.jobs[release.job]
+  totals_are_in_range(start)
+  route.every_step_counts(job.route)
+  prove every at in 1..job.route.steps.size { job.visits_later(job.route.steps[at].stage) }
+}
+
+// The last job to add to the stage's load either starts there, or found it under its limit.
+proof fn turns_flood_nothing(start: Shop, releases: [Release], name: Str) {
+  require start.is_in_turn(releases) and start.stages.has(name)
+  claim start.is_not_flooded(releases, name)
+
+  if releases.last() is some(last) {
+    earlier = releases[..releases.size - 1]
+    turns_flood_nothing(start, earlier, name)
+    prove start.is_next_after(earlier, last)
+    job = start.jobs[last.job]
+    prove start.load_from(releases, name) == start.load_from(earlier, name) + job.contribution(name)
+    prove last.first_stage == name or job.visits_later(name) or job.contribution(name) == 0
+  }
+}
+
 // An early job didn't fit when its turn came, and the releases after it only add load.
 proof fn early_overloads(start: Shop, releases: [Release], end: Shop, release: Release) {
   require start.leads_to(releases, end) and releases.has(release)

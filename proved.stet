@@ -37,3 +37,13 @@ pub fn make_any_call(edit shop: Shop, call: Call) {
     :pool => _ = shop.pool()
   }
 }
+
+// Once a report with a step's number has finished that step, a repeat of it is refused, whatever
+// the route. So it can't finish work that hasn't been done.
+pub fn refuses_a_repeat(edit shop: Shop, id: Str, stage: Str, step: Int) -> Bool {
+  claim if succeeds { result }
+
+  shop.finish_step(id, stage, step)
+  _ = shop.finish_step(id, stage, step) catch _ { return true }
+  false
+}

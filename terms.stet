@@ -169,6 +169,33 @@ spec fn Shop.allowed(self, release: Release) -> Bool {
     and release.first_stage == job.route.steps[0].stage
 }
 
+// Once the earlier releases are made, each step after this job's first is at a stage with room.
+spec fn Shop.avoids_full_stages(self, earlier: [Release], release: Release) -> Bool {
+  @jobs.get(release.job) is some(job) and every at in 1..job.route.steps.size {
+    name = job.route.steps[at].stage
+    @stages.get(name) is some(stage) and stage.load + @load_from(earlier, name) < stage.limit
+  }
+}
+
+// None of this job's steps is at a stage with a limit of 0 and no feed mark.
+spec fn Shop.avoids_closed_stages(self, release: Release) -> Bool {
+  @jobs.get(release.job) is some(job) and every step in job.route.steps {
+    @stages.get(step.stage) is some(stage) and not (stage.limit == 0 and stage.feed_at is none)
+  }
+}
+
+// Unless one of these jobs starts at the stage, they add nothing to its load, or else it would
+// still be under its limit without one of them.
+spec fn Shop.is_not_flooded(self, releases: [Release], name: Str) -> Bool {
+  stage = @stages.get(name) else return false
+  added = @load_from(releases, name)
+  added == 0 or any release in releases {
+    release.first_stage == name
+      or (@jobs.get(release.job) is some(job)
+        and stage.load + added - job.contribution(name) < stage.limit)
+  }
+}
+
 // The jobs that left the pool are just those that are listed, once each. No job changed otherwise.
 spec fn released_exactly(
   releases: [Release],

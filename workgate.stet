@@ -303,6 +303,21 @@ pub fn Shop.review(edit self) -> List<Release> {
   // Each release in the list is the one that was next, given those that are listed before it.
   claim (old self).is_in_turn(result)
 
+  // No release of either kind has a step after its first at a stage that was full at its turn.
+  claim every at, release in result { (old self).avoids_full_stages(result[..at], release) } by {
+    turn_avoids_full_stages(old self, result[..at], release)
+  }
+
+  // No job is released that visits a closed stage.
+  claim every release in result { (old self).avoids_closed_stages(release) } by {
+    closed_stays_closed(old self, release)
+  }
+
+  // No stage is flooded by jobs that start elsewhere.
+  claim every name, _ in old @stages { (old self).is_not_flooded(result, name) } by {
+    turns_flood_nothing(old self, result, name)
+  }
+
   // The mark is no false alarm: a job that has it leaves a stage on its route over its limit.
   claim every release in result {
     if release.kind == :early { @is_overloaded_by(@jobs[release.job]) }
