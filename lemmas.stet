@@ -66,9 +66,7 @@ proof fn turns_flood_nothing(start: Shop, releases: [Release], name: Str) {
   if releases.last() is some(last) {
     earlier = releases[..releases.size - 1]
     turns_flood_nothing(start, earlier, name)
-    prove start.is_next_after(earlier, last)
     job = start.jobs[last.job]
-    prove start.load_from(releases, name) == start.load_from(earlier, name) + job.contribution(name)
     prove last.first_stage == name or job.visits_later(name) or job.contribution(name) == 0
   }
 }
@@ -274,6 +272,7 @@ proof fn totals_are_in_range(shop: Shop) {
   claim every _, stage in shop.stages { stage.is_in_range() }
 
   prove every name, stage in shop.stages { stage.is_in_range() } by {
+    // What a job adds to a load is a part of its work.
     prove every job in shop.jobs.values() { 0 <= job.load_on(name) <= job.route.work }
 
     // What a job has queued is a part of one step.
