@@ -90,7 +90,8 @@ To open it again, put both back. `stage(name)` tells you what they are before yo
   full. A job is *held back* while any step after its first is at a full stage, even a later visit to
   its own first stage. The first step never holds it back. That's judged just before each release, so
   one early release may still take a stage from under its limit to over it.
-- **Bottleneck.** A blocked job names the stage that it would take furthest over its limit.
+- **Bottleneck.** A blocked job names the stage that it would take furthest over its limit. That
+  needn't be the full stage that holds it back.
 
 The jobs in a shop can add up to as much work as a Duration holds, which is about 36,000 years. A
 review looks at every job. In [bench/main.stet](bench/main.stet), with five steps a job, reviewing a
@@ -103,24 +104,32 @@ the total time grows with the square of the pool: clearing 10,000 one-step jobs 
 These hold for every shop, after any series of calls.
 
 - **Limits.** An ordinary release never pushes a stage over its limit, or further over it. A stage's
-  limit and feed mark are what you set: only `set_limit` changes a limit, and nothing changes a mark.
+  limit and feed mark are what you set: only `set_limit` changes a limit, and only `set_feed_at` a
+  mark. Neither changes anything else.
 - **Early releases.** Every other release is marked `early`. It's made while the job's first stage is
   idle and no waiting job fits, so a job that fits is never marked early. When the review ends, each
   early job has a stage on its route that's over its limit.
+- **Full stages.** No release, ordinary or early, is of a job that has a step after its first at a stage
+  that's full at that moment. So if a review adds to a stage's load, and releases no job that starts
+  there, the load would still be under the limit without one of the jobs that it released.
+- **Closed stages.** While a stage's limit is 0 and its mark is none, no job that visits it is released.
 - **Urgency.** Each ordinary release is of the most urgent job that fits at that moment, and each early
-  one is of the most urgent job whose first stage is idle. No two jobs are equally urgent, and a job
-  keeps its place in the order of arrival. `pool()` lists just the waiting jobs, most urgent first.
-- **Reviews.** A review leaves no job in the pool that fits, or whose first stage is idle. It returns
-  exactly the jobs that left the pool, once each, in their turn.
+  one is of the most urgent job that starts at an idle stage and isn't held back. No two jobs are
+  equally urgent, and a job keeps its place in the order of arrival. `pool()` lists just the waiting
+  jobs, most urgent first.
+- **Reviews.** A review leaves no job in the pool that fits, or that starts at an idle stage and isn't
+  held back. It returns exactly the jobs that left the pool, once each, in their turn.
 - **Loads.** Each stage's load is the sum of the contributions of the released jobs that haven't
   finished there, and its queue is the work left of the steps that they're on there. `stage(name)`
-  reports those.
+  reports those, and the stage's limit and mark.
 - **Jobs.** Only a review releases a job, and none goes back to the pool. A job leaves the shop only by
   its last step or by `cancel`. Calls about one job leave all the other jobs as they were.
+- **Reports.** A report that gives a step's number is accepted only while the job is on that step, and
+  changes that step or nothing. Once it has finished the step, a repeat of it is refused.
 - **Refusals.** Each call succeeds exactly when its arguments are valid and, for `add_job`, the shop
   can hold the job. For instance, `report_work_left` takes any amount from 0 to the step's work, for a
-  job that's at that stage. A refused call changes nothing. Its `Refusal` gives a reason that's true,
-  with the right stage, job or amount.
+  job that's at that stage, and on that step if a number is given. A refused call changes nothing. Its
+  `Refusal` gives a reason that's true, with the right stage, job, step or amount.
 - **Capacity.** The most work that a shop can hold is exactly the longest Duration.
 - **Bottlenecks.** A waiting job is reported as blocked exactly when it doesn't fit. Its bottleneck
   lacks just the room that's reported, and no stage on its route lacks more.
@@ -133,15 +142,18 @@ The claims are in [workgate.stet](workgate.stet), [route.stet](route.stet) and
 - They assume that Stet's standard library keeps its own claims, as for maps, sorting and Durations.
 - They say nothing about speed, or about running out of memory.
 - They know only what you report. If a finished step is never reported, its room stays taken. If
-  it's reported twice, and the job is at that stage again, the second report finishes that visit too.
-- They set no bound on how far early releases take a stage over its limit.
-- They don't say that every job is released in the end. Smaller jobs can keep overtaking a large one.
+  it's reported twice with no number, and the job is at that stage again, the second report finishes
+  that visit too. Even with a number, a report is about whichever job has that id now.
+- They set no limit on the load from jobs that start at a stage, which is fed for as long as it's idle.
+  And one early job can take any stage on its route over its limit by as much as it needs there.
+- They don't say that every job is released in the end. Smaller jobs can keep overtaking a large one,
+  or keep a later stage on its route full.
 - The demo and the benchmark aren't proved.
 
 ### What's only tested
 - Which `Refusal` a call gets when it has several faults, and the text of each.
 - Which of two equal bottlenecks is named.
-- That `feed_at` is 0 if you leave it out.
+- That `feed_at` is 0 if you leave it out of `add_stage`, and `step` is none if you leave it out.
 
 [tests/model.tests](tests/model.tests) compares every call with a plain model, on amounts from a
 microsecond to the most that a shop can hold. No rule is left to a check at run time.
