@@ -7,6 +7,7 @@ pub type Call =
   | add_stage(Text, Duration, Duration?)
   | set_limit(Text, Duration)
   | set_feed_at(Text, Duration?)
+  | set_cutoff(Moment?)
   | add_job(Text, Moment, List<Step>)
   | set_due(Text, Moment)
   | cancel(Text)
@@ -16,6 +17,8 @@ pub type Call =
   | job(Text)
   | stage(Text)
   | pool
+  | cutoff
+  | priority_job
 
 // Any call may be made, with any arguments. `must not panic` doesn't say that by itself, since it
 // lets a method have a `require`, which panics in a caller that doesn't meet it.
@@ -26,6 +29,7 @@ pub fn make_any_call(edit shop: Shop, call: Call) {
     :add_stage(name, limit, feed_at) => shop.add_stage(name, limit, feed_at)
     :set_limit(name, limit) => shop.set_limit(name, limit)
     :set_feed_at(name, feed_at) => shop.set_feed_at(name, feed_at)
+    :set_cutoff(cutoff) => shop.set_cutoff(cutoff)
     :add_job(id, due, steps) => shop.add_job(id, due, steps)
     :set_due(id, due) => shop.set_due(id, due)
     :cancel(id) => shop.cancel(id)
@@ -35,6 +39,8 @@ pub fn make_any_call(edit shop: Shop, call: Call) {
     :job(id) => _ = shop.job(id)
     :stage(name) => _ = shop.stage(name)
     :pool => _ = shop.pool()
+    :cutoff => _ = shop.cutoff()
+    :priority_job => _ = shop.priority_job()
   }
 }
 

@@ -63,6 +63,38 @@ spec fn Shop.is_fault_of_report(self, reason: Refusal, id: Str, stage: Str, step
   }
 }
 
+// No more urgent job could reserve room in this one's place.
+spec fn Shop.is_priority(self, id: Str) -> Bool {
+  @jobs.get(id) is some(job)
+    and @may_reserve(job)
+    and every _, rival in @jobs { not (@may_reserve(rival) and rival.outranks(job)) }
+}
+
+spec fn Shop.may_reserve(self, job: Job) -> Bool {
+  @cutoff is some(cutoff) and job.due <= cutoff and job.contends(@stages)
+}
+
+// The job is waiting, and would fit if every stage were empty.
+spec fn Job.contends(self, stages: Map<Text, Stage>) -> Bool {
+  not @is_released and every name, stage in stages { @contribution(name) <= stage.limit }
+}
+
+// The ranking has just the jobs that contend, each at its rank, or is empty if it isn't in use.
+spec fn ranks_contenders(
+  ranking: Ranking,
+  jobs: Map<Text, Job>,
+  stages: Map<Text, Stage>,
+  is_in_use: Bool,
+) -> Bool {
+  ranking.is_valid()
+    and every id, job in jobs {
+      ranking.has(job.rank()) == (is_in_use and job.contends(stages))
+    }
+    and every rank: (Moment, Int) {
+      if ranking.get(rank) is some(id) { jobs.get(id) is some(job) and job.rank() == rank }
+    }
+}
+
 // The rule for each kind of release, in terms of the job's steps.
 spec fn Shop.allows(self, kind: ReleaseKind, job: Job) -> Bool {
   not job.is_released and match kind {

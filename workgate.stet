@@ -8,6 +8,7 @@ must terminate
 
 part terms, lemmas
 
+import sorted { SortedMap }
 import ./refusal
 import ./route { Route, max_work }
 
@@ -61,6 +62,9 @@ type Stage { limit: Amount, feed_at: Amount?, load: Int = 0, queue: Int = 0 }
 
 type Job { due: Moment, arrival: Int, route: Route, is_released: Bool = false }
 
+// The ids of some jobs, most urgent first.
+type Ranking = SortedMap<(Moment, Int), Text>
+
 // The stages of a process, and the jobs that are waiting to enter it or are on their way through.
 pub type Shop {
   stages: Map<Text, Stage>,
@@ -69,6 +73,10 @@ pub type Shop {
   arrivals: Int,
   // The work of all the jobs, with no discount. Keeping this in range keeps every load in range.
   booked: Int,
+  cutoff: Moment?,
+  // The waiting jobs that are within every limit, so the first is the priority job if it's due by
+  // the cutoff. This is empty while there's no cutoff, so that such a shop doesn't pay for it.
+  contenders: Ranking,
 }
   claim every _, job in @jobs {
     every name, _ in job.route.shares { @stages.has(name) }
@@ -89,6 +97,8 @@ pub type Shop {
     every other, rival in @jobs { other == id or rival.arrival != job.arrival }
   }
   claim every _, job in @jobs { job.arrival < @arrivals }
+  claim ranks_contenders(@contenders, @jobs, @stages, @cutoff is not none)
+  claim every method except [set_cutoff] { @cutoff == old @cutoff }
   // The rule about limits can't be kept by moving a limit, nor a stage made idle by moving its
   // mark.
   claim every method except [add_stage, set_limit, set_feed_at] { @keeps_stage_settings(old self) }
@@ -117,8 +127,16 @@ pub type Shop {
 
 pub fn Shop.new() -> Shop {
   claim result.stages.is_empty() and result.jobs.is_empty() and result.arrivals == 0
+  claim result.cutoff is none
 
-  Shop { stages: Map(), jobs: Map(), arrivals: 0, booked: 0 }
+  Shop {
+    stages: Map(),
+    jobs: Map(),
+    arrivals: 0,
+    booked: 0,
+    cutoff: none,
+    contenders: Ranking.new(),
+  }
 }
 
 // Adds a stage. An ordinary release may fill its load up to `limit`, and no further.
@@ -177,7 +195,12 @@ pub fn Shop.set_limit(edit self, name: Str, limit: Duration) fails Refusal {
 
   edit stage = @stages.get(name) else fail :unknown_stage(name)
   if limit < 0s { fail :negative_limit(name) }
-  stage.limit = limit.micros()
+  before = replace(edit stage.limit, limit.micros())
+  if @cutoff is none { return }
+  for id, job in @jobs {
+    share = job.route.shares.get(name) else continue
+    if (share <= before) != (share <= limit.micros()) { rerank(edit @contenders, id, job, @stages) }
+  }
 }
 
 // Changes a stage's feed mark, which is as in `add_stage`. No job is released or called back.
@@ -207,6 +230,50 @@ pub fn Shop.set_feed_at(edit self, name: Str, feed_at: Duration?) fails Refusal 
   if feed_at is some(mark) and mark < 0s { fail :negative_feed_mark(name) }
   stage.feed_at = feed_at?.micros()
 }
+
+// Sets the cutoff, or clears it with none. The most urgent waiting job that's due at or before it
+// becomes the priority job. No job is released or called back.
+pub fn Shop.set_cutoff(edit self, cutoff: Moment?) {
+  claim identical(self, Shop { ..old self, cutoff, contenders: @contenders })
+
+  if cutoff is none {
+    @contenders = Ranking.new()
+  } else if @cutoff is none {
+    for id, job in @jobs { rerank(edit @contenders, id, job, @stages) }
+  }
+
+  @cutoff = cutoff
+}
+
+pub fn Shop.cutoff(self) -> Moment? {
+  claim result == @cutoff
+
+  @cutoff
+}
+
+// The most urgent waiting job that's due at or before the cutoff, or none if there's no such job.
+// That leaves out a job that's larger than a stage's whole limit, since it could never fit.
+pub fn Shop.priority_job(self) -> Text? {
+  claim every id: Text { (result == id) == @is_priority(id) }
+
+  cutoff = try @cutoff
+  first = try @contenders.first()
+  if first.key.0 <= cutoff { first.value } else { none }
+}
+
+// Puts a job among the contenders if it's waiting and within every limit, or else takes it out.
+fn rerank(edit contenders: Ranking, id: Str, job: Job, stages: Map<Text, Stage>) {
+  proved require every name, _ in job.route.shares { stages.has(name) }
+
+  if not job.is_released and job.route.shares.all((name, share) => share <= stages[name].limit) {
+    _ = contenders.put(job.rank(), id)
+  } else {
+    _ = contenders.remove(job.rank())
+  }
+}
+
+// The job with the lower rank is the more urgent.
+fn Job.rank(self) -> (Moment, Int) { (@due, @arrival) }
 
 // Puts a job in the pool. Its steps are done in order, and may visit a stage more than once.
 pub fn Shop.add_job(edit self, id: Str, due: Moment, take steps: List<Step>) fails Refusal {
@@ -241,6 +308,7 @@ pub fn Shop.add_job(edit self, id: Str, due: Moment, take steps: List<Step>) fai
   @arrivals = arrival.checked_add(1) else fail :too_many_jobs
   job = Job { due, arrival, route: Route.new(steps) }
   @booked += job.route.work
+  if @cutoff is not none { rerank(edit @contenders, id, job, @stages) }
   @jobs[id] = job
 }
 
@@ -269,7 +337,9 @@ pub fn Shop.set_due(edit self, id: Str, due: Moment) fails Refusal {
   claim @keeps_other_jobs(old self, id)
 
   edit job = @jobs.get(id) else fail :unknown_job(id)
+  _ = @contenders.remove(job.rank())
   job.due = due
+  if @cutoff is not none { rerank(edit @contenders, id, job, @stages) }
 }
 
 // Takes a job out of the shop. If it has been released, that frees the room that it still takes.
@@ -407,6 +477,7 @@ fn Shop.release(edit self, id: Str, kind: ReleaseKind) -> Release {
   proof totals_are_in_range(self)
   edit job = @jobs[id]
   job.is_released = true
+  _ = @contenders.remove(job.rank())
   shift_loads(edit @stages, job.route.shares, 1)
   @stages[job.route.stage()].queue += job.route.work_left
   Release { job: id, first_stage: job.route.stage(), kind }
@@ -528,6 +599,7 @@ fn Shop.remove(edit self, id: Str) {
     @stages[job.route.stage()].queue -= job.route.work_left
   }
 
+  _ = @contenders.remove(job.rank())
   @booked -= job.route.work
   @jobs.swap_remove(id)
 }
@@ -646,6 +718,6 @@ fn Shop.by_urgency(self, take ids: List<Text>) -> List<Text> {
   claim is_permutation(result, old ids)
   claim @is_in_order(result)
 
-  ids.sort_by(id => (@jobs[id].due, @jobs[id].arrival))
+  ids.sort_by(id => @jobs[id].rank())
   ids
 }

@@ -22,3 +22,16 @@ pub fn loads(shop: Shop) -> List<Duration> {
 pub fn review(edit shop: Shop) -> List<Text> {
   shop.review().map(release => release.job + if release.kind == :early { "!" } else { "" })
 }
+
+// Adds a job to a shop whose pool is empty, and releases it.
+pub fn send_out(edit shop: Shop, id: Str, visits: [(Str, Duration)]) {
+  shop.add_job(id, day(0), steps(visits))
+  expect review(edit shop) == [id]
+}
+
+// A shop with stages of these limits, none of which is ever fed early.
+pub fn unfed_shop(limits: [(Str, Duration)]) -> Shop {
+  var shop = Shop.new()
+  for (name, limit) in limits { shop.add_stage(name, limit, feed_at: none) }
+  shop
+}

@@ -17,6 +17,7 @@ type Model {
   limits: Map<Text, Duration> = Map(),
   marks: Map<Text, Duration> = Map(),
   orders: List<Order> = [],
+  cutoff: Int? = none,
 }
 
 fn Order.counts_for(self, stage: Str) -> Duration {
@@ -72,6 +73,16 @@ fn Order.is_held_back(self, stages: Map<Text, StageStatus>) -> Bool {
 
 fn Model.pool(self) -> List<Order> {
   @orders.filter(order => not order.is_released).sorted_by(order => order.due)
+}
+
+fn Model.priority(self) -> Order? {
+  cutoff = try @cutoff
+  for order in @pool() {
+    is_too_large = order.steps.any(step => order.counts_for(step.stage) > @limits[step.stage])
+    if order.due <= cutoff and not is_too_large { return order }
+  }
+
+  none
 }
 
 // Looks at the whole pool afresh for each release.
@@ -210,6 +221,7 @@ type Event =
   | add_stage(Station, Settings)
   | set_limit(Station, Small)
   | set_feed_at(Station, Small?)
+  | set_cutoff(Small?)
   | add_job(Small?, Small, Visit, List<Visit>)
   | stray_job(Small, List<(Station, Small)>)
   | review
@@ -281,6 +293,10 @@ fn compare(events: [Event], units: [Duration]) {
           () => model.set_feed_at(station.name, mark),
         )
       }
+      :set_cutoff(cutoff) => {
+        shop.set_cutoff(cutoff.map(due => day(due)))
+        model.cutoff = cutoff
+      }
       :add_job(given, due, first, rest) => if not model.limits.is_empty() {
         id = if given is some(name) { "job {name}" } else { "{number}" }
         names = model.limits.keys()
@@ -306,6 +322,8 @@ fn compare(events: [Event], units: [Duration]) {
 
     stages = model.stages()
     expect shop.pool() == model.pool().map(order => order.id)
+    expect shop.cutoff() == model.cutoff.map(due => day(due))
+    expect shop.priority_job() == model.priority()?.id
     for station in Station.all { expect shop.stage(station.name) == stages.get(station.name) }
     for order in model.orders { expect shop.job(order.id) == order.status(stages) }
   }
@@ -319,7 +337,7 @@ const opening: List<Event> = [
 ]
 
 test "a shop agrees with the model after every event" (events: List<Event>) {
-  compare(each(opening, []) + events, [1us])
+  compare(each(opening, [], opening + [:set_cutoff(6)]) + events, [1us])
 }
 
 test "they agree on amounts of any size" (events: List<Event>, unit: Duration, more: [Duration]) {
@@ -368,7 +386,7 @@ fn random_change(edit rng: random.Rng) -> Change {
 }
 
 fn random_event(edit rng: random.Rng) -> Event {
-  match rng.below(37) {
+  match rng.below(38) {
     0..=4 => random_job(edit rng)
     5 => :stray_job(
       random_small(edit rng),
@@ -379,6 +397,7 @@ fn random_event(edit rng: random.Rng) -> Event {
     12 => :add_stage(random_station(edit rng), random_settings(edit rng))
     13 => :stray_change(random_small(edit rng), random_change(edit rng))
     14 => :set_feed_at(random_station(edit rng), random_settings(edit rng).feed_at)
+    15 => :set_cutoff(if rng.below(3) == 0 { none } else { random_small(edit rng) })
     else => :change(u8(rng.below(256)), random_change(edit rng))
   }
 }
