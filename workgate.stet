@@ -53,6 +53,9 @@ pub data StageStatus {
   load: Duration,
   // The work that's left of the steps that jobs are on here now, with no discount.
   queue: Duration,
+  // What the priority job would add to the load. It's no part of the load until that job is
+  // released.
+  reserved: Duration = 0s,
 }
 
 // Amounts of work are in microseconds, as they are in a Route.
@@ -680,15 +683,21 @@ pub fn Shop.stage(self, name: Str) -> StageStatus? {
       and @stages[name].has_mark(status.feed_at)
       and status.load.micros() == @jobs.values().sum(job => job.load_on(name))
       and status.queue.micros() == @jobs.values().sum(job => job.queued_at(name))
+      and every id, job in @jobs {
+        if @is_priority(id) { status.reserved.micros() == job.contribution(name) }
+      }
+      and (status.reserved == 0s or any id, _ in @jobs { @is_priority(id) })
   }
 
   proof totals_are_in_range(self)
   stage = try @stages.get(name)
+  reserved = if @priority_job() is some(id) { @jobs[id].route.shares.get(name) else 0 } else { 0 }
   StageStatus {
     limit: to_duration(stage.limit),
     feed_at: stage.feed_at.map(mark => to_duration(mark)),
     load: to_duration(stage.load),
     queue: to_duration(stage.queue),
+    reserved: to_duration(reserved),
   }
 }
 

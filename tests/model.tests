@@ -41,7 +41,8 @@ fn Model.stage(self, name: Str) -> StageStatus {
     if current.stage == name { queue += current.work - order.worked }
   }
 
-  StageStatus { limit: @limits[name], feed_at: @marks.get(name), load, queue }
+  reserved = @priority().map(order => order.counts_for(name)) else 0s
+  StageStatus { limit: @limits[name], feed_at: @marks.get(name), load, queue, reserved }
 }
 
 fn Model.stages(self) -> Map<Text, StageStatus> {

@@ -1,4 +1,5 @@
-// The cutoff, and which job it makes the priority job.
+// The cutoff, which job it makes the priority job, and the room that this reserves.
+import workgate { Bottleneck, StageStatus }
 import ./helpers { day, loads, metal_shop, review, send_out, steps, unfed_shop }
 
 test "a cutoff can be set, moved either way and cleared, and moves no job" {
@@ -59,4 +60,19 @@ test "a job is too large for priority by all its visits to a stage, after the di
   shop.add_job("over", day(1), steps([("saw", 6h), ("saw", 8h + 1us)]))
   shop.add_job("exact", day(2), steps([("saw", 6h), ("saw", 8h)]))
   expect shop.priority_job() == "exact"
+}
+
+test "the priority job reserves room for all its visits, and that isn't load" {
+  var shop = metal_shop()
+  send_out(edit shop, "A", [("saw", 6h)])
+  shop.add_job("P", day(1), steps([("saw", 4h), ("weld", 2h), ("saw", 9h)]))
+  shop.add_job("Q", day(2), steps([("saw", 5h), ("paint", 2h)]))
+  shop.set_cutoff(day(2))
+  expect shop.stage("saw")
+    == StageStatus { limit: 10h, feed_at: 0s, load: 6h, queue: 6h, reserved: 7h }
+  expect shop.stage("weld")?.reserved == 1h and shop.stage("paint")?.reserved == 0h
+  expect loads(shop) == [6h, 0h, 0h]
+  expect shop.job("Q") == :blocked(Bottleneck { stage: "saw", needed: 5h, shortfall: 1h })
+  shop.set_cutoff(none)
+  expect shop.stage("saw")?.reserved == 0h
 }
