@@ -95,7 +95,34 @@ spec fn ranks_contenders(
     }
 }
 
-// The rule for each kind of release, in terms of the job's steps.
+spec fn Shop.gives_way(self, job: Job) -> Bool {
+  any id, priority in @jobs {
+    @is_priority(id)
+      and priority.outranks(job)
+      and any name, stage in @stages { job.crowds(priority, name, stage.limit - stage.load) }
+  }
+}
+
+// Both jobs visit the stage, and together they need more than this room there.
+spec fn Job.crowds(self, other: Job, stage: Str, room: Int) -> Bool {
+  @contribution(stage) > 0
+    and other.contribution(stage) > 0
+    and @contribution(stage) + other.contribution(stage) > room
+}
+
+// This names the priority job, and the first stage on the job's route where it gives way to that.
+spec fn Shop.first_gives_way_at(self, reservation: Reservation, job: Job) -> Bool {
+  priority = @jobs.get(reservation.job) else return false
+  @is_priority(reservation.job)
+    and priority.outranks(job)
+    and job.route.steps.find_where(
+      step => @stages.get(step.stage) is some(stage)
+        and job.crowds(priority, step.stage, stage.limit - stage.load)
+    ) is some(at)
+    and job.route.steps[at].stage == reservation.stage
+}
+
+// The rule for each kind of release, in terms of the job's steps, with no reserved room counted.
 spec fn Shop.allows(self, kind: ReleaseKind, job: Job) -> Bool {
   not job.is_released and match kind {
     :ordinary => every name, stage in @stages {
@@ -108,17 +135,21 @@ spec fn Shop.allows(self, kind: ReleaseKind, job: Job) -> Bool {
   }
 }
 
-spec fn Shop.allows_none(self, kind: ReleaseKind) -> Bool {
-  every _, job in @jobs { not @allows(kind, job) }
+spec fn Shop.lets_go(self, kind: ReleaseKind, job: Job) -> Bool {
+  @allows(kind, job) and not @gives_way(job)
 }
 
-// The job meets the rule for this kind of release, and no more urgent job does. Nothing goes early
-// while any job fits, so a job that fits is never marked early.
+spec fn Shop.lets_none_go(self, kind: ReleaseKind) -> Bool {
+  every _, job in @jobs { not @lets_go(kind, job) }
+}
+
+// The job may go by this kind of release, and no more urgent job may. Nothing goes early while any
+// job may go as an ordinary release, so a job that fits is never marked early.
 spec fn Shop.is_next(self, id: Str, kind: ReleaseKind) -> Bool {
   @jobs.get(id) is some(job)
-    and @allows(kind, job)
-    and (kind == :ordinary or @allows_none(:ordinary))
-    and every _, rival in @jobs { not (@allows(kind, rival) and rival.outranks(job)) }
+    and @lets_go(kind, job)
+    and (kind == :ordinary or @lets_none_go(:ordinary))
+    and every _, rival in @jobs { not (@lets_go(kind, rival) and rival.outranks(job)) }
 }
 
 // Each release is the one that's next once those before it have been made.
@@ -130,10 +161,38 @@ spec fn Shop.is_in_turn(self, releases: [Release]) -> Bool {
 spec fn Shop.is_next_after(self, earlier: [Release], release: Release) -> Bool {
   @jobs.get(release.job) is some(job)
     and release.first_stage == job.route.steps[0].stage
-    and @allows_after(earlier, release.kind, release.job)
+    and @lets_go_after(earlier, release.kind, release.job)
     and every id, rival in @jobs {
-      not (@allows_after(earlier, release.kind, id) and rival.outranks(job))
-        and not (@allows_after(earlier, :ordinary, id) and release.kind == :early)
+      not (@lets_go_after(earlier, release.kind, id) and rival.outranks(job))
+        and not (@lets_go_after(earlier, :ordinary, id) and release.kind == :early)
+    }
+}
+
+// This is what `lets_go` would say once the earlier releases had been made.
+spec fn Shop.lets_go_after(self, earlier: [Release], kind: ReleaseKind, id: Str) -> Bool {
+  @allows_after(earlier, kind, id)
+    and @jobs.get(id) is some(job)
+    and not @gives_way_after(earlier, job)
+}
+
+// This is what `gives_way` would say once the earlier releases had been made.
+spec fn Shop.gives_way_after(self, earlier: [Release], job: Job) -> Bool {
+  any id, priority in @jobs {
+    @is_priority_after(earlier, id) and priority.outranks(job) and any name, stage in @stages {
+      job.crowds(priority, name, stage.limit - stage.load - @load_from(earlier, name))
+    }
+  }
+}
+
+// This is what `is_priority` would say once the earlier releases had been made.
+spec fn Shop.is_priority_after(self, earlier: [Release], id: Str) -> Bool {
+  @jobs.get(id) is some(job)
+    and @may_reserve(job)
+    and earlier.count(release => release.job == id) == 0
+    and every other, rival in @jobs {
+      if @may_reserve(rival) and rival.outranks(job) {
+        earlier.count(release => release.job == other) > 0
+      }
     }
 }
 
@@ -266,12 +325,13 @@ spec fn Shop.is_overloaded_by(self, job: Job) -> Bool {
 }
 
 // The rival is more urgent and still waits, though it could have gone in this job's place: it needs
-// no more room at any stage, or it starts at the stage that was fed and goes on to no full stage
-// that the job doesn't go on to as well.
+// no more room at any stage, or it starts at the stage that was fed, doesn't give way, and goes on
+// to no full stage that the job doesn't go on to as well.
 spec fn Shop.jumps_ahead(self, job: Job, rival: Job, kind: ReleaseKind) -> Bool {
   not rival.is_released and rival.outranks(job) and match kind {
     :ordinary => every stage: Text { rival.contribution(stage) <= job.contribution(stage) }
     :early => rival.route.steps[0].stage == job.route.steps[0].stage
+      and not @gives_way(rival)
       and every name, stage in @stages {
         if rival.visits_later(name) { stage.load < stage.limit or job.visits_later(name) }
       }

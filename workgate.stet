@@ -30,8 +30,10 @@ pub type ReleaseKind =
 pub type JobStatus =
   // It's in the pool and fits, though a review may give the room to a more urgent job.
   | fits
-  // It's in the pool, and only an early release could let it out now.
+  // It's in the pool and lacks room, so only an early release could let it out now.
   | blocked(Bottleneck)
+  // It's in the pool and has room, but would take some that's reserved for the priority job.
+  | gives_way(Reservation)
   // It has been released, and this is the stage of its current step.
   | at(Text)
 
@@ -44,6 +46,9 @@ pub data Bottleneck {
   // more than the limit, even a load of 0 isn't enough.
   shortfall: Duration,
 }
+
+// The priority job, and the first stage on a waiting job's route at which that gives way to it.
+pub data Reservation { job: Text, stage: Text }
 
 pub data StageStatus {
   limit: Duration,
@@ -358,8 +363,8 @@ pub fn Shop.cancel(edit self, id: Str) fails Refusal {
 
 // Goes through the pool, most urgent job first, and releases each job that fits. Any stage that's
 // still idle is then fed with the most urgent jobs that start there, until it isn't. That passes
-// over a job while any step after its first is at a full stage. Returns the releases in the order
-// that they were made.
+// over a job while any step after its first is at a full stage. Neither kind of release is of a job
+// that gives way to the priority job. Returns the releases in the order that they were made.
 pub fn Shop.review(edit self) -> List<Release> {
   // Apart from what the early releases add, no stage is pushed over its limit, or further over it.
   claim every name, stage in @stages {
@@ -367,9 +372,10 @@ pub fn Shop.review(edit self) -> List<Release> {
       and stage.load - load_added(old @jobs, result, :early, name) <= max(before.load, before.limit)
   }
 
-  // Each job met the rule for its kind of release, and no job that's left meets either rule.
+  // Each job met the rule for its kind of release, and any job that's left and meets either rule
+  // gives way.
   claim every release in result { (old self).allowed(release) }
-  claim @allows_none(:ordinary) and @allows_none(:early)
+  claim @lets_none_go(:ordinary) and @lets_none_go(:early)
 
   claim released_exactly(result, old @jobs, @jobs)
 
@@ -414,22 +420,27 @@ pub fn Shop.review(edit self) -> List<Release> {
 }
 
 fn Shop.release_all(edit self, kind: ReleaseKind) -> List<Release> {
-  proved require kind == :ordinary or @allows_none(:ordinary)
+  proved require kind == :ordinary or @lets_none_go(:ordinary)
   claim (old self).leads_to(result, self)
-  claim @allows_none(kind) and @allows_none(:ordinary)
+  claim @lets_none_go(kind) and @lets_none_go(:ordinary)
 
-  // A release only fills stages, so a job that's ruled out at the start needn't be sorted.
-  candidates = @by_urgency(@jobs.keys().filter(id => @may_release(id, kind)))
+  // A release only fills stages, so a job that's ruled out at the start needn't be sorted. Giving
+  // way rules a job out only if the priority job can't leave ahead of it.
+  priority_stays = @priority_job() is some(first) and not @may_release(first, kind)
+  candidates = @by_urgency(@jobs.keys().filter(id => {
+    @may_release(id, kind) and not (priority_stays and @reservation_against(id) is not none)
+  }))
+
   var releases = List<Release>()
   for index, id in candidates {
     invariant (old self).leads_to(releases, self)
-    invariant kind == :ordinary or @allows_none(:ordinary)
+    invariant kind == :ordinary or @lets_none_go(:ordinary)
     invariant @is_in_order(candidates)
     invariant every other, waiting in @jobs {
-      if @allows(kind, waiting) { candidates[index..].has(other) }
+      if @lets_go(kind, waiting) { candidates[index..].has(other) }
     }
 
-    if not @may_release(id, kind) { continue }
+    if not @may_release(id, kind) or @reservation_against(id) is not none { continue }
     spec before = self
     release = @release(id, kind)
     proof turns_join(old self, releases, before, [release], self)
@@ -454,6 +465,28 @@ fn Shop.may_release(self, id: Str, kind: ReleaseKind) -> Bool {
     :early => @stages[job.route.stage()].is_idle()
       and not job.route.steps[1..].any(step => @stages[step.stage].is_full())
   }
+}
+
+// Where a waiting job first gives way to the priority job, or none if it doesn't.
+fn Shop.reservation_against(self, id: Str) -> Reservation? {
+  proved require @jobs.get(id) is some(waiting) and not waiting.is_released
+  claim (result is not none) == @gives_way(@jobs[id])
+  claim if result is some(reservation) { @first_gives_way_at(reservation, @jobs[id]) }
+
+  priority_id = try @priority_job()
+  priority = @jobs[priority_id]
+  job = @jobs[id]
+  if job.rank() <= priority.rank() { return none }
+  proof totals_are_in_range(self)
+  proof route.every_step_counts(job.route)
+  for step in job.route.steps {
+    reserved = priority.route.shares.get(step.stage) else continue
+    if reserved + job.route.shares[step.stage] > @stages[step.stage].room() {
+      return Reservation { job: priority_id, stage: step.stage }
+    }
+  }
+
+  none
 }
 
 // This is negative if the stage is over its limit.
@@ -635,7 +668,8 @@ pub fn Shop.job(self, id: Str) -> JobStatus? {
   claim (result is not none) == @jobs.has(id)
   claim if result is some(status) and @jobs.get(id) is some(job) {
     match status {
-      :fits => @allows(:ordinary, job)
+      :fits => @lets_go(:ordinary, job)
+      :gives_way(reservation) => @allows(:ordinary, job) and @first_gives_way_at(reservation, job)
       :blocked(bottleneck) => not job.is_released and @is_bottleneck(bottleneck, job)
       :at(stage) => job.is_at(stage)
     }
@@ -644,7 +678,14 @@ pub fn Shop.job(self, id: Str) -> JobStatus? {
   job = try @jobs.get(id)
   if job.is_released { return :at(job.route.stage()) }
   proof totals_are_in_range(self)
-  stage = @tightest(job.route.shares) else return :fits
+  stage = @tightest(job.route.shares) else {
+    return if @reservation_against(id) is some(reservation) {
+      :gives_way(reservation)
+    } else {
+      :fits
+    }
+  }
+
   proof leaves_work_out(self, id, stage)
   needed = job.route.shares[stage]
   shortfall = needed - @stages[stage].room()

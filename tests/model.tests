@@ -1,6 +1,8 @@
 // Compares the package with a slow model, which keeps no totals and calls none of its code.
 import random
-import workgate { Bottleneck, JobStatus, Refusal, Release, ReleaseKind, Shop, StageStatus, Step }
+import workgate {
+  Bottleneck, JobStatus, Refusal, Release, ReleaseKind, Reservation, Shop, StageStatus, Step,
+}
 import ./helpers { day }
 
 type Order {
@@ -86,11 +88,35 @@ fn Model.priority(self) -> Order? {
   none
 }
 
+// Each waiting order that gives way, and where it first does.
+fn Model.giving_way(self) -> Map<Text, Reservation> {
+  var found = Map<Text, Reservation>(), is_less_urgent = false
+  priority = @priority() else return found
+  stages = @stages()
+  for order in @pool() {
+    for step in order.steps {
+      if not is_less_urgent or found.has(order.id) { break }
+      if not priority.steps.any(visit => visit.stage == step.stage) { continue }
+      stage = stages[step.stage]
+      total = stage.load.micros() + stage.reserved.micros() + order.counts_for(step.stage).micros()
+      if total > stage.limit.micros() {
+        found[order.id] = Reservation { job: priority.id, stage: step.stage }
+      }
+    }
+
+    if order.id == priority.id { is_less_urgent = true }
+  }
+
+  found
+}
+
 // Looks at the whole pool afresh for each release.
 fn Model.next_release(self) -> Release? {
   stages = @stages()
+  giving_way = @giving_way()
   for kind in [ReleaseKind.ordinary, :early] {
     for order in @pool() {
+      if giving_way.has(order.id) { continue }
       first_stage = order.steps[0].stage
       may_go = match kind {
         :ordinary => order.status(stages) == :fits
@@ -326,7 +352,15 @@ fn compare(events: [Event], units: [Duration]) {
     expect shop.cutoff() == model.cutoff.map(due => day(due))
     expect shop.priority_job() == model.priority()?.id
     for station in Station.all { expect shop.stage(station.name) == stages.get(station.name) }
-    for order in model.orders { expect shop.job(order.id) == order.status(stages) }
+    giving_way = model.giving_way()
+    for order in model.orders {
+      var status = order.status(stages)
+      if status == :fits and giving_way.get(order.id) is some(reservation) {
+        status = :gives_way(reservation)
+      }
+
+      expect shop.job(order.id) == status
+    }
   }
 }
 
@@ -422,4 +456,12 @@ test "they agree in a crowded shop, where many jobs are due together" {
   var rng = random.new(4)
   crowd = List.filled_by(450, _ => random_job(edit rng))
   compare(opening + crowd + List.filled_by(400, _ => random_event(edit rng)), [each(1us, 9h)])
+}
+
+// A long run fills its pool with jobs that can't move, so these start afresh, with a cutoff.
+test "they agree over many short runs in which jobs give way" {
+  var rng = random.new(each(0..150))
+  crowd = List.filled_by(12, _ => random_job(edit rng))
+  events = List.filled_by(60, _ => random_event(edit rng))
+  compare(opening + [:set_cutoff(6 + rng.below(8))] + crowd + events, [1us])
 }
