@@ -1,0 +1,55 @@
+// Times a pool of 100,001 jobs that are all due before the cutoff. Tests can't, since their clock
+// is simulated.
+import workgate { Reservation, Shop, Step }
+
+const half = 50_000
+
+type Problem = wrong_answer(Text) | too_slow(Duration)
+
+fn check(is_right: Bool, what: Str) {
+  if not is_right { fail Problem.wrong_answer(what) }
+}
+
+fn within_ten_seconds<E>(work: fn() fails E) {
+  start = Clock.monotonic()
+  work()
+  taken = Clock.monotonic() - start
+  Console.print("took {taken}")
+  if taken >= 10s { fail Problem.too_slow(taken) }
+}
+
+fn add_review_and_show(edit shop: Shop) {
+  for number in 0..=2 * half {
+    (id, work) = if number == half { ("P", 60_000h) } else { ("{number}", 1h) }
+    shop.add_job(id, Moment.epoch() + number * 1s, [Step { stage: "saw", work }])
+  }
+
+  check(shop.review().map(release => release.job) == List.filled_by(half, at => "{at}"), "review")
+  for number in 0..half { check(shop.job("{number}") == :at("saw"), "a released job") }
+  check(shop.job("P") is some(:blocked(_)), "the priority job")
+  for number in half + 1..=2 * half {
+    check(shop.job("{number}") == :gives_way(Reservation { job: "P", stage: "saw" }), "a later job")
+  }
+}
+
+// Each of these calls replaces the priority job.
+fn put_off_then_cancel(edit shop: Shop) {
+  pool = shop.pool()
+  for id in pool {
+    check(shop.priority_job() == id, "the priority job, as jobs are put off")
+    shop.set_due(id, Moment.epoch() + 999h)
+  }
+
+  for id in pool {
+    check(shop.priority_job() == id, "the priority job, as jobs are canceled")
+    shop.cancel(id)
+  }
+}
+
+fn main() {
+  var shop = Shop.new()
+  shop.add_stage("saw", limit: 100_000h, feed_at: none)
+  shop.set_cutoff(Moment.epoch() + 1000h)
+  within_ten_seconds(() => add_review_and_show(edit shop))
+  within_ten_seconds(() => put_off_then_cancel(edit shop))
+}
