@@ -1,5 +1,5 @@
-// A metal shop works through six orders. Each hour it reviews the pool, does an hour's work at each
-// stage, and reports the steps that were finished.
+// A metal shop works through seven orders. Each hour it moves the cutoff up to the present, reviews
+// the pool, does an hour's work at each stage, and reports the steps that were finished.
 import workgate { Shop, Step }
 
 data Order { id: Text, due_in: Duration, steps: List<(Text, Duration)> }
@@ -9,7 +9,8 @@ const orders: List<Order> = [
   Order { id: "stairs", due_in: 24h, steps: [("saw", 3h), ("weld", 6h)] },
   Order { id: "shelf", due_in: 6h, steps: [("saw", 1h), ("paint", 2h)] },
   Order { id: "rail", due_in: 12h, steps: [("saw", 2h), ("weld", 2h), ("paint", 3h)] },
-  Order { id: "hinge", due_in: 4h, steps: [("weld", 2h)] },
+  Order { id: "hinge", due_in: 1h, steps: [("weld", 2h)] },
+  Order { id: "frame", due_in: 2h, steps: [("saw", 1h), ("weld", 6h)] },
   Order { id: "sign", due_in: 16h, steps: [("weld", 1h), ("paint", 2h)] },
 ]
 
@@ -36,21 +37,31 @@ fn Floor.work_an_hour(edit self) -> List<(Text, Ticket)> {
   finished
 }
 
-fn release_work(edit shop: Shop, edit floor: Floor, hour: Int) {
+fn release_work(edit shop: Shop, edit floor: Floor, start: Moment, hour: Int) {
+  earlier_priority = shop.priority_job()
+  shop.set_cutoff(start + hour * 1h)
   for release in shop.review() {
     reason = if release.kind == :early { " early, since {release.first_stage} is idle" } else { "" }
     Console.print("hour {hour}: released {release.job}{reason}")
     order = orders.first_where(order => order.id == release.job) else panic("each job is an order")
     floor.send(release.first_stage, Ticket { order })
   }
+
+  if shop.priority_job() is some(id) and earlier_priority != id {
+    Console.print("hour {hour}: {id} is due, and reserves room")
+    print_pool(shop)
+  }
 }
 
-fn print_bottlenecks(shop: Shop) {
+fn print_pool(shop: Shop) {
   for id in shop.pool() {
-    if shop.job(id) is some(:blocked(bottleneck)) {
-      Console.print(
+    match shop.job(id) {
+      some(:blocked(bottleneck)) => Console.print(
         "        {id} waits for {bottleneck.shortfall / 1m} minutes of room at {bottleneck.stage}"
       )
+      some(:gives_way(reservation)) =>
+        Console.print("        {id} gives way to {reservation.job} at {reservation.stage}")
+      else => {}
     }
   }
 }
@@ -65,8 +76,8 @@ fn main() {
   }
 
   var hour = 0
-  release_work(edit shop, edit floor, hour)
-  print_bottlenecks(shop)
+  release_work(edit shop, edit floor, start, hour)
+  print_pool(shop)
   while floor.lines.any((_, line) => not line.is_empty()) {
     hour += 1
     for (stage, ticket) in floor.work_an_hour() {
@@ -77,6 +88,6 @@ fn main() {
       }
     }
 
-    release_work(edit shop, edit floor, hour)
+    release_work(edit shop, edit floor, start, hour)
   }
 }
