@@ -79,20 +79,24 @@ spec fn Job.contends(self, stages: Map<Text, Stage>) -> Bool {
   not @is_released and every name, stage in stages { @contribution(name) <= stage.limit }
 }
 
-// The ranking has just the jobs that contend, each at its rank, or is empty if it isn't in use.
-spec fn ranks_contenders(
+// The first entry is that of the most urgent job that contends, if any job does.
+spec fn ranks_contenders(ranking: Ranking, jobs: Map<Text, Job>, stages: Map<Text, Stage>) -> Bool {
+  has_every_contender(ranking, jobs, stages)
+    and if ranking.first() is some(first) { is_current(first, jobs, stages) }
+}
+
+spec fn has_every_contender(
   ranking: Ranking,
   jobs: Map<Text, Job>,
   stages: Map<Text, Stage>,
-  is_in_use: Bool,
 ) -> Bool {
-  ranking.is_valid()
-    and every id, job in jobs {
-      ranking.has(job.rank()) == (is_in_use and job.contends(stages))
-    }
-    and every rank: (Moment, Int) {
-      if ranking.get(rank) is some(id) { jobs.get(id) is some(job) and job.rank() == rank }
-    }
+  every id, job in jobs {
+    if job.contends(stages) { ranking.has(Entry { rank: job.rank(), id }) }
+  }
+}
+
+spec fn is_current(entry: Entry, jobs: Map<Text, Job>, stages: Map<Text, Stage>) -> Bool {
+  jobs.get(entry.id) is some(job) and job.rank() == entry.rank and job.contends(stages)
 }
 
 spec fn Shop.gives_way(self, job: Job) -> Bool {

@@ -8,7 +8,7 @@ must terminate
 
 part terms, lemmas
 
-import sorted { SortedMap }
+import ./ranking { Entry, Ranking }
 import ./refusal
 import ./route { Route, max_work }
 
@@ -70,9 +70,6 @@ type Stage { limit: Amount, feed_at: Amount?, load: Int = 0, queue: Int = 0 }
 
 type Job { due: Moment, arrival: Int, route: Route, is_released: Bool = false }
 
-// The ids of some jobs, most urgent first.
-type Ranking = SortedMap<(Moment, Int), Text>
-
 // The stages of a process, and the jobs that are waiting to enter it or are on their way through.
 pub type Shop {
   stages: Map<Text, Stage>,
@@ -82,8 +79,8 @@ pub type Shop {
   // The work of all the jobs, with no discount. Keeping this in range keeps every load in range.
   booked: Int,
   cutoff: Moment?,
-  // The waiting jobs that are within every limit, so the first is the priority job if it's due by
-  // the cutoff. This is empty while there's no cutoff, so that such a shop doesn't pay for it.
+  // The waiting jobs that are within every limit, among stale entries. The first is never stale, so
+  // it's the priority job if it's due by the cutoff. A shop with no cutoff keeps this empty.
   contenders: Ranking,
 }
   claim every _, job in @jobs {
@@ -105,7 +102,7 @@ pub type Shop {
     every other, rival in @jobs { other == id or rival.arrival != job.arrival }
   }
   claim every _, job in @jobs { job.arrival < @arrivals }
-  claim ranks_contenders(@contenders, @jobs, @stages, @cutoff is not none)
+  claim @cutoff is none or ranks_contenders(@contenders, @jobs, @stages)
   claim every method except [set_cutoff] { @cutoff == old @cutoff }
   // The rule about limits can't be kept by moving a limit, nor a stage made idle by moving its
   // mark.
@@ -143,7 +140,7 @@ pub fn Shop.new() -> Shop {
     arrivals: 0,
     booked: 0,
     cutoff: none,
-    contenders: Ranking.new(),
+    contenders: Ranking.of([]),
   }
 }
 
@@ -204,11 +201,10 @@ pub fn Shop.set_limit(edit self, name: Str, limit: Duration) fails Refusal {
   edit stage = @stages.get(name) else fail :unknown_stage(name)
   if limit < 0s { fail :negative_limit(name) }
   before = replace(edit stage.limit, limit.micros())
-  if @cutoff is none { return }
-  for id, job in @jobs {
-    share = job.route.shares.get(name) else continue
-    if (share <= before) != (share <= limit.micros()) { rerank(edit @contenders, id, job, @stages) }
-  }
+
+  // A job that was dropped for being too large may now be within the limit.
+  if @cutoff is not none and stage.limit > before { @contenders = rank_pool(@jobs) }
+  tidy(edit @contenders, @jobs, @stages)
 }
 
 // Changes a stage's feed mark, which is as in `add_stage`. No job is released or called back.
@@ -245,9 +241,10 @@ pub fn Shop.set_cutoff(edit self, cutoff: Moment?) {
   claim identical(self, Shop { ..old self, cutoff, contenders: @contenders })
 
   if cutoff is none {
-    @contenders = Ranking.new()
+    @contenders = Ranking.of([])
   } else if @cutoff is none {
-    for id, job in @jobs { rerank(edit @contenders, id, job, @stages) }
+    @contenders = rank_pool(@jobs)
+    tidy(edit @contenders, @jobs, @stages)
   }
 
   @cutoff = cutoff
@@ -266,18 +263,56 @@ pub fn Shop.priority_job(self) -> Text? {
 
   cutoff = try @cutoff
   first = try @contenders.first()
-  if first.key.0 <= cutoff { first.value } else { none }
+  if first.rank.0 <= cutoff { first.id } else { none }
 }
 
-// Puts a job among the contenders if it's waiting and within every limit, or else takes it out.
-fn rerank(edit contenders: Ranking, id: Str, job: Job, stages: Map<Text, Stage>) {
-  proved require every name, _ in job.route.shares { stages.has(name) }
-
-  if not job.is_released and job.route.shares.all((name, share) => share <= stages[name].limit) {
-    _ = contenders.put(job.rank(), id)
-  } else {
-    _ = contenders.remove(job.rank())
+fn rank_pool(jobs: Map<Text, Job>) -> Ranking {
+  claim every id, job in jobs {
+    job.is_released or result.has(Entry { rank: job.rank(), id })
   }
+
+  Ranking.of(jobs.filter_map((id, job) => if job.is_released {
+    none
+  } else {
+    Entry { rank: job.rank(), id }
+  }))
+}
+
+// Drops stale entries until the first is a contender's. Those behind it are left for later, unless
+// they outnumber the jobs.
+fn tidy(edit contenders: Ranking, jobs: Map<Text, Job>, stages: Map<Text, Stage>) {
+  proved require every _, job in jobs {
+    every name, _ in job.route.shares { stages.has(name) }
+  }
+
+  claim if has_every_contender(old contenders, jobs, stages) {
+    ranks_contenders(contenders, jobs, stages)
+  }
+
+  if contenders.size() > 2 * jobs.size { contenders = rank_pool(jobs) }
+  while contenders.first() is some(first) and is_stale(first, jobs, stages) {
+    invariant if has_every_contender(old contenders, jobs, stages) {
+      has_every_contender(contenders, jobs, stages)
+    }
+
+    decreases contenders.size()
+
+    contenders.drop_first()
+  }
+}
+
+// The entry's job has left the pool, has a new due date, or is larger than a limit.
+fn is_stale(entry: Entry, jobs: Map<Text, Job>, stages: Map<Text, Stage>) -> Bool {
+  proved require every _, job in jobs {
+    every name, _ in job.route.shares { stages.has(name) }
+  }
+
+  claim result != is_current(entry, jobs, stages)
+
+  job = jobs.get(entry.id) else return true
+  job.is_released
+    or job.rank() != entry.rank
+    or job.route.shares.any((name, share) => share > stages[name].limit)
 }
 
 // The job with the lower rank is the more urgent.
@@ -316,8 +351,9 @@ pub fn Shop.add_job(edit self, id: Str, due: Moment, take steps: List<Step>) fai
   @arrivals = arrival.checked_add(1) else fail :too_many_jobs
   job = Job { due, arrival, route: Route.new(steps) }
   @booked += job.route.work
-  if @cutoff is not none { rerank(edit @contenders, id, job, @stages) }
   @jobs[id] = job
+  if @cutoff is not none { @contenders.add(Entry { rank: (due, arrival), id }) }
+  tidy(edit @contenders, @jobs, @stages)
 }
 
 fn Shop.check_steps(self, steps: [Step]) fails Refusal {
@@ -345,9 +381,9 @@ pub fn Shop.set_due(edit self, id: Str, due: Moment) fails Refusal {
   claim @keeps_other_jobs(old self, id)
 
   edit job = @jobs.get(id) else fail :unknown_job(id)
-  _ = @contenders.remove(job.rank())
   job.due = due
-  if @cutoff is not none { rerank(edit @contenders, id, job, @stages) }
+  if @cutoff is not none { @contenders.add(Entry { rank: job.rank(), id }) }
+  tidy(edit @contenders, @jobs, @stages)
 }
 
 // Takes a job out of the shop. If it has been released, that frees the room that it still takes.
@@ -513,10 +549,10 @@ fn Shop.release(edit self, id: Str, kind: ReleaseKind) -> Release {
   proof totals_are_in_range(self)
   edit job = @jobs[id]
   job.is_released = true
-  _ = @contenders.remove(job.rank())
   shift_loads(edit @stages, job.route.shares, 1)
   @stages[job.route.stage()].queue += job.route.work_left
-  Release { job: id, first_stage: job.route.stage(), kind }
+  tidy(edit @contenders, @jobs, @stages)
+  Release { job: id, first_stage: @jobs[id].route.stage(), kind }
 }
 
 // Reports that a job has finished its step at `stage`, which frees the room that the step took.
@@ -635,9 +671,9 @@ fn Shop.remove(edit self, id: Str) {
     @stages[job.route.stage()].queue -= job.route.work_left
   }
 
-  _ = @contenders.remove(job.rank())
   @booked -= job.route.work
   @jobs.swap_remove(id)
+  tidy(edit @contenders, @jobs, @stages)
 }
 
 // Adds a job's shares to the stages' loads if sign is 1, and takes them off if it's -1.
