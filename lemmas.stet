@@ -109,28 +109,58 @@ proof fn nobody_jumps(start: Shop, releases: [Release], end: Shop, release: Rele
   if releases.find(release) is some(at) {
     prove start.is_next_after(releases[..at], release)
     prove every id, waiting in end.jobs {
-      waiting.is_released
-        or (identical(start.jobs.get(id), some(waiting))
-          and releases[..at].count(other => other.job == id) == 0)
-    }
-
-    // A stage that isn't full at the end wasn't full at this turn either.
-    prove releases == releases[..at] + releases[at..]
-    prove every name, stage in start.stages {
-      end.stages.get(name) is some(after)
-        and after.limit == stage.limit
-        and stage.load + start.load_from(releases[..at], name) <= after.load
-    }
-
-    prove every id, waiting in end.jobs {
+      not end.jumps_ahead(end.jobs[release.job], waiting, release.kind)
+    } by {
       if end.jumps_ahead(end.jobs[release.job], waiting, release.kind) {
-        start.allows_after(releases[..at], release.kind, id)
+        rival_was_allowed(start, releases, end, at, id)
+        rival_gave_no_way(start, releases, end, at, id)
       }
     }
   }
 }
 
-// Making a release never makes another possible.
+proof fn rival_was_allowed(start: Shop, releases: [Release], end: Shop, at: Int, id: Str) {
+  require end.follows(start, releases) and 0 <= at < releases.size
+
+  spec release = releases[at]
+
+  require start.allows_after(releases[..at], release.kind, release.job)
+  require end.jobs.has(id) and end.jobs.has(release.job)
+  require end.jumps_ahead(end.jobs[release.job], end.jobs[id], release.kind)
+
+  claim start.allows_after(releases[..at], release.kind, id)
+  claim identical(start.jobs.get(id), end.jobs.get(id))
+  claim start.jobs[id].outranks(start.jobs[release.job])
+
+  // A stage that isn't full at the end wasn't full at this turn either.
+  prefix_adds_less(start, releases, at)
+  prove identical(start.jobs.get(id), end.jobs.get(id))
+  prove releases[..at].count(other => other.job == id) == 0
+  prove every name, _ in start.stages { end.stages.has(name) }
+}
+
+// The first few releases add no more than all of them do.
+proof fn prefix_adds_less(start: Shop, releases: [Release], at: Int) {
+  require 0 <= at <= releases.size
+  claim every name: Text {
+    start.load_from(releases[..at], name) <= start.load_from(releases, name)
+      and start.queue_from(releases[..at], name) <= start.queue_from(releases, name)
+  } by {
+    prove start.load_from(releases, name)
+      == start.load_from(releases[..at], name) + start.load_from(releases[at..], name)
+    prove start.queue_from(releases, name)
+      == start.queue_from(releases[..at], name) + start.queue_from(releases[at..], name)
+  }
+
+  claim every id: Text {
+    releases[..at].count(release => release.job == id)
+      <= releases.count(release => release.job == id)
+  }
+
+  prove releases == releases[..at] + releases[at..]
+}
+
+// But for giving way, making a release never makes another possible.
 proof fn nothing_newly_allowed(start: Shop, releases: [Release], end: Shop, kind: ReleaseKind) {
   require start.leads_to(releases, end)
   claim every id, job in end.jobs {
@@ -143,6 +173,8 @@ proof fn nothing_newly_allowed(start: Shop, releases: [Release], end: Shop, kind
   prove every name, _ in start.stages { end.stages.has(name) }
 }
 
+proof fn no_turns(shop: Shop) { claim shop.leads_to([], shop) }
+
 // Releasing the job that's next makes a list of one that's in turn.
 proof fn one_turn(start: Shop, release: Release, end: Shop) {
   require start.is_next(release.job, release.kind)
@@ -152,6 +184,7 @@ proof fn one_turn(start: Shop, release: Release, end: Shop) {
   require release.first_stage == job.route.steps[0].stage
   require identical(end.jobs.get(release.job), some(Job { ..job, is_released: true }))
   require end.keeps_other_jobs(start, release.job) and end.keeps_stage_settings(start)
+  require end.cutoff == start.cutoff
   require every name, stage in end.stages {
     start.stages.get(name) is some(before)
       and stage.load == before.load + job.contribution(name)
@@ -159,6 +192,12 @@ proof fn one_turn(start: Shop, release: Release, end: Shop) {
   }
 
   claim start.leads_to([release], end)
+
+  prove every _, rival in start.jobs {
+    start.gives_way_after([], rival) == start.gives_way(rival)
+  } by {
+    giving_way_now(start, rival)
+  }
 
   prove start.is_next_after([], release)
   prove start.is_in_turn([release])
@@ -213,14 +252,14 @@ proof fn next_carries_on(
   claim start.is_next_after(earlier + later, release)
 
   prove every id: Text {
-    start.allows_after(earlier + later, release.kind, id)
-      == now.allows_after(later, release.kind, id)
+    start.lets_go_after(earlier + later, release.kind, id)
+      == now.lets_go_after(later, release.kind, id)
   } by {
     rule_carries_on(start, earlier, now, later, release.kind, id)
   }
 
   prove every id: Text {
-    start.allows_after(earlier + later, :ordinary, id) == now.allows_after(later, :ordinary, id)
+    start.lets_go_after(earlier + later, :ordinary, id) == now.lets_go_after(later, :ordinary, id)
   } by {
     rule_carries_on(start, earlier, now, later, :ordinary, id)
   }
@@ -235,7 +274,7 @@ proof fn rule_carries_on(
   id: Str,
 ) {
   require now.follows(start, earlier)
-  claim start.allows_after(earlier + later, kind, id) == now.allows_after(later, kind, id)
+  claim start.lets_go_after(earlier + later, kind, id) == now.lets_go_after(later, kind, id)
 
   prove every name: Text {
     start.load_from(earlier + later, name)
@@ -247,6 +286,12 @@ proof fn rule_carries_on(
   }
 
   prove every name, _ in start.stages { now.stages.has(name) }
+  prove start.allows_after(earlier + later, kind, id) == now.allows_after(later, kind, id)
+
+  if now.allows_after(later, kind, id) {
+    prove identical(start.jobs.get(id), now.jobs.get(id))
+    giving_way_carries_on(start, earlier, now, later, now.jobs[id])
+  }
 }
 
 proof fn additions_carry_on(

@@ -4,7 +4,12 @@
 pub data Entry { rank: (Moment, Int), id: Text }
 
 pub type Ranking { heap: Heap<Entry> }
-  claim is_heap(@heap.items(), comes_first)
+  claim is_in_heap_order(@heap)
+
+spec fn is_in_heap_order(heap: Heap<Entry>) -> Bool {
+  opaque
+  is_heap(heap.items(), comes_first)
+}
 
 fn comes_first(entry: Entry, other: Entry) -> Bool { entry.rank < other.rank }
 

@@ -134,3 +134,8 @@ proof fn step_counts(steps: [Step], done: Int, at: Int) {
 
   if done < at { step_counts(steps, done + 1, at) }
 }
+
+// A job contributes only at the stages that its steps are at.
+pub proof fn only_steps_count(steps: [Step], done: Int, stage: Str) {
+  claim contribution(steps, done, stage) == 0 or any step in steps { step.stage == stage }
+}

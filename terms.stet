@@ -76,11 +76,13 @@ spec fn Shop.may_reserve(self, job: Job) -> Bool {
 
 // The job is waiting, and would fit if every stage were empty.
 spec fn Job.contends(self, stages: Map<Text, Stage>) -> Bool {
+  opaque
   not @is_released and every name, stage in stages { @contribution(name) <= stage.limit }
 }
 
 // The first entry is that of the most urgent job that contends, if any job does.
 spec fn ranks_contenders(ranking: Ranking, jobs: Map<Text, Job>, stages: Map<Text, Stage>) -> Bool {
+  opaque
   has_every_contender(ranking, jobs, stages)
     and if ranking.first() is some(first) { is_current(first, jobs, stages) }
 }
@@ -100,11 +102,19 @@ spec fn is_current(entry: Entry, jobs: Map<Text, Job>, stages: Map<Text, Stage>)
 }
 
 spec fn Shop.gives_way(self, job: Job) -> Bool {
-  any id, priority in @jobs {
-    @is_priority(id)
-      and priority.outranks(job)
-      and any name, stage in @stages { job.crowds(priority, name, stage.limit - stage.load) }
-  }
+  opaque
+  any id, _ in @jobs { @gives_way_to(id, job) }
+}
+
+spec fn Shop.gives_way_to(self, id: Str, job: Job) -> Bool {
+  @jobs.get(id) is some(priority)
+    and @is_priority(id)
+    and priority.outranks(job)
+    and any name, _ in @stages { @clash_at(job, priority, name) }
+}
+
+spec fn Shop.clash_at(self, job: Job, priority: Job, name: Str) -> Bool {
+  @stages.get(name) is some(stage) and job.crowds(priority, name, stage.limit - stage.load)
 }
 
 // Both jobs visit the stage, and together they need more than this room there.
@@ -117,13 +127,11 @@ spec fn Job.crowds(self, other: Job, stage: Str, room: Int) -> Bool {
 // This names the priority job, and the first stage on the job's route where it gives way to that.
 spec fn Shop.first_gives_way_at(self, reservation: Reservation, job: Job) -> Bool {
   priority = @jobs.get(reservation.job) else return false
-  @is_priority(reservation.job)
-    and priority.outranks(job)
-    and job.route.steps.find_where(
-      step => @stages.get(step.stage) is some(stage)
-        and job.crowds(priority, step.stage, stage.limit - stage.load)
-    ) is some(at)
-    and job.route.steps[at].stage == reservation.stage
+  @is_priority(reservation.job) and priority.outranks(job) and any at, step in job.route.steps {
+    step.stage == reservation.stage
+      and @clash_at(job, priority, step.stage)
+      and every earlier in job.route.steps[..at] { not @clash_at(job, priority, earlier.stage) }
+  }
 }
 
 // The rule for each kind of release, in terms of the job's steps, with no reserved room counted.
@@ -145,6 +153,24 @@ spec fn Shop.lets_go(self, kind: ReleaseKind, job: Job) -> Bool {
 
 spec fn Shop.lets_none_go(self, kind: ReleaseKind) -> Bool {
   every _, job in @jobs { not @lets_go(kind, job) }
+}
+
+// The ids are in order, and those from this index on include every job that isn't ruled out.
+spec fn Shop.lists_from(self, kind: ReleaseKind, ids: [Text], index: Int) -> Bool {
+  opaque
+  0 <= index <= ids.size
+    and @is_in_order(ids)
+    and every id in ids { @jobs.has(id) }
+    and every id, job in @jobs { @rules_out(kind, job) or ids[index..].has(id) }
+}
+
+// No series of releases of this kind could let the job go.
+spec fn Shop.rules_out(self, kind: ReleaseKind, job: Job) -> Bool {
+  not @allows(kind, job) or (@gives_way(job) and @priority_stays(kind))
+}
+
+spec fn Shop.priority_stays(self, kind: ReleaseKind) -> Bool {
+  any id, job in @jobs { @is_priority(id) and not @allows(kind, job) }
 }
 
 // The job may go by this kind of release, and no more urgent job may. Nothing goes early while any
@@ -181,11 +207,17 @@ spec fn Shop.lets_go_after(self, earlier: [Release], kind: ReleaseKind, id: Str)
 
 // This is what `gives_way` would say once the earlier releases had been made.
 spec fn Shop.gives_way_after(self, earlier: [Release], job: Job) -> Bool {
-  any id, priority in @jobs {
-    @is_priority_after(earlier, id) and priority.outranks(job) and any name, stage in @stages {
+  opaque
+  any id, _ in @jobs { @gives_way_to_after(earlier, id, job) }
+}
+
+spec fn Shop.gives_way_to_after(self, earlier: [Release], id: Str, job: Job) -> Bool {
+  @jobs.get(id) is some(priority)
+    and @is_priority_after(earlier, id)
+    and priority.outranks(job)
+    and any name, stage in @stages {
       job.crowds(priority, name, stage.limit - stage.load - @load_from(earlier, name))
     }
-  }
 }
 
 // This is what `is_priority` would say once the earlier releases had been made.
@@ -251,6 +283,7 @@ spec fn Shop.leads_to(self, releases: [Release], end: Shop) -> Bool {
 spec fn Shop.follows(self, start: Shop, releases: [Release]) -> Bool {
   released_exactly(releases, start.jobs, @jobs)
     and @keeps_stage_settings(start)
+    and @cutoff == start.cutoff
     and every name, stage in @stages {
       start.stages.get(name) is some(before)
         and stage.load == before.load + start.load_from(releases, name)

@@ -6,7 +6,7 @@ pub module
 must not panic
 must terminate
 
-part terms, lemmas
+part terms, lemmas, priority_lemmas
 
 import ./ranking { Entry, Ranking }
 import ./refusal
@@ -259,7 +259,10 @@ pub fn Shop.cutoff(self) -> Moment? {
 // The most urgent waiting job that's due at or before the cutoff, or none if there's no such job.
 // That leaves out a job that's larger than a stage's whole limit, since it could never fit.
 pub fn Shop.priority_job(self) -> Text? {
-  claim every id: Text { (result == id) == @is_priority(id) }
+  claim if result is some(id) { @is_priority(id) }
+  claim every id: Text {
+    if @is_priority(id) { result == id }
+  }
 
   cutoff = try @cutoff
   first = try @contenders.first()
@@ -460,36 +463,63 @@ fn Shop.release_all(edit self, kind: ReleaseKind) -> List<Release> {
   claim (old self).leads_to(result, self)
   claim @lets_none_go(kind) and @lets_none_go(:ordinary)
 
-  // A release only fills stages, so a job that's ruled out at the start needn't be sorted. Giving
-  // way rules a job out only if the priority job can't leave ahead of it.
-  priority_stays = @priority_job() is some(first) and not @may_release(first, kind)
-  candidates = @by_urgency(@jobs.keys().filter(id => {
-    @may_release(id, kind) and not (priority_stays and @reservation_against(id) is not none)
-  }))
-
+  candidates = @candidates(kind)
   var releases = List<Release>()
+  proof no_turns(self)
   for index, id in candidates {
     invariant (old self).leads_to(releases, self)
     invariant kind == :ordinary or @lets_none_go(:ordinary)
-    invariant @is_in_order(candidates)
-    invariant every other, waiting in @jobs {
-      if @lets_go(kind, waiting) { candidates[index..].has(other) }
-    }
+    invariant @lists_from(kind, candidates, index)
 
+    proof next_or_ruled_out(self, kind, candidates, index)
     if not @may_release(id, kind) or @reservation_against(id) is not none { continue }
     spec before = self
     release = @release(id, kind)
     proof turns_join(old self, releases, before, [release], self)
-    proof nothing_newly_allowed(before, [release], self, kind)
-    proof nothing_newly_allowed(before, [release], self, :ordinary)
+    proof rest_stay_listed(before, release, self, candidates, index)
+    proof no_new_ordinary(before, [release], self)
     releases.push(release)
   }
 
+  proof none_left(self, kind, candidates)
   releases
 }
 
+// The jobs that releases of this kind might let go, most urgent first. A release only fills stages,
+// so the others needn't be sorted.
+fn Shop.candidates(self, kind: ReleaseKind) -> List<Text> {
+  claim @lists_from(kind, result, 0)
+
+  // Giving way rules a job out only if the priority job can't leave ahead of it.
+  is_reserved = @priority_must_wait(kind)
+  var ids = List<Text>()
+  for id, _ in @jobs {
+    invariant every listed in ids { @jobs.has(listed) and not _rest.has(listed) }
+    invariant every at, listed in ids {
+      every later in at + 1..ids.size { ids[later] != listed }
+    }
+
+    invariant every other, job in @jobs {
+      _rest.has(other) or @rules_out(kind, job) or ids.has(other)
+    }
+
+    if not @may_release(id, kind) { continue }
+    if not is_reserved or @reservation_against(id) is none { ids.push(id) }
+  }
+
+  @by_urgency(ids)
+}
+
+fn Shop.priority_must_wait(self, kind: ReleaseKind) -> Bool {
+  claim if result { @priority_stays(kind) }
+
+  id = @priority_job() else return false
+  prove @is_priority(id)
+  not @may_release(id, kind)
+}
+
 fn Shop.may_release(self, id: Str, kind: ReleaseKind) -> Bool {
-  require @jobs.has(id)
+  proved require @jobs.has(id)
   claim result == @allows(kind, @jobs[id])
 
   proof totals_are_in_range(self)
@@ -515,11 +545,18 @@ fn Shop.reservation_against(self, id: Str) -> Reservation? {
   if job.rank() <= priority.rank() { return none }
   proof totals_are_in_range(self)
   proof route.every_step_counts(job.route)
-  for step in job.route.steps {
+  for at, step in job.route.steps {
+    invariant every earlier in job.route.steps[..at] { not @clash_at(job, priority, earlier.stage) }
+
     reserved = priority.route.shares.get(step.stage) else continue
     if reserved + job.route.shares[step.stage] > @stages[step.stage].room() {
+      prove @clash_at(job, priority, step.stage)
       return Reservation { job: priority_id, stage: step.stage }
     }
+  }
+
+  prove every name, _ in @stages { not @clash_at(job, priority, name) } by {
+    route.only_steps_count(job.route.steps, job.route.done, name)
   }
 
   none
@@ -551,6 +588,8 @@ fn Shop.release(edit self, id: Str, kind: ReleaseKind) -> Release {
   job.is_released = true
   shift_loads(edit @stages, job.route.shares, 1)
   @stages[job.route.stage()].queue += job.route.work_left
+  proof same_limits_same_contenders(old @jobs, old @stages, @stages)
+  prove @cutoff is none or has_every_contender(@contenders, @jobs, @stages)
   tidy(edit @contenders, @jobs, @stages)
   Release { job: id, first_stage: @jobs[id].route.stage(), kind }
 }
@@ -673,6 +712,7 @@ fn Shop.remove(edit self, id: Str) {
 
   @booked -= job.route.work
   @jobs.swap_remove(id)
+  proof same_limits_same_contenders(old @jobs, old @stages, @stages)
   tidy(edit @contenders, @jobs, @stages)
 }
 

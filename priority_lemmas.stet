@@ -1,0 +1,318 @@
+// The lemmas about the priority job, and giving way to it. None of this is compiled.
+
+part of workgate
+
+proof fn same_limits_same_contenders(
+  jobs: Map<Text, Job>,
+  before: Map<Text, Stage>,
+  after: Map<Text, Stage>,
+) {
+  require same_settings(after, before)
+  claim every _, job in jobs { job.contends(after) == job.contends(before) }
+
+  prove every name: Text { after.has(name) == before.has(name) }
+}
+
+proof fn next_or_ruled_out(shop: Shop, kind: ReleaseKind, ids: [Text], index: Int) {
+  require shop.lists_from(kind, ids, index) and 0 <= index < ids.size
+  require kind == :ordinary or shop.lets_none_go(:ordinary)
+  claim shop.jobs.get(ids[index]) is some(job)
+    and if shop.lets_go(kind, job) {
+      shop.is_next(ids[index], kind)
+    } else {
+      shop.lists_from(kind, ids, index + 1)
+    }
+
+  head_has_no_rival(shop, kind, ids[index..])
+}
+
+proof fn rest_stay_listed(start: Shop, release: Release, end: Shop, ids: [Text], index: Int) {
+  require start.lists_from(release.kind, ids, index) and 0 <= index < ids.size
+  require ids[index] == release.job and start.leads_to([release], end)
+  require start.is_next(release.job, release.kind)
+  claim end.lists_from(release.kind, ids, index + 1)
+
+  stays_ruled_out(start, release, end)
+  reservers_carry_on(start, [release], end)
+  prove end.is_in_order(ids)
+}
+
+proof fn none_left(shop: Shop, kind: ReleaseKind, ids: [Text]) {
+  require shop.lists_from(kind, ids, ids.size)
+  claim shop.lets_none_go(kind)
+}
+
+// Of jobs that are listed in order and aren't ruled out, the first has no rival. If it gives way,
+// the priority job is more urgent and so isn't listed, and can't leave.
+proof fn head_has_no_rival(shop: Shop, kind: ReleaseKind, ids: [Text]) {
+  require ids.size > 0 and shop.jobs.has(ids[0]) and shop.is_in_order(ids)
+  require every id, job in shop.jobs { shop.rules_out(kind, job) or ids.has(id) }
+
+  spec head = shop.jobs[ids[0]]
+  claim every _, rival in shop.jobs { not (shop.lets_go(kind, rival) and rival.outranks(head)) }
+  claim shop.lets_go(kind, head) or shop.rules_out(kind, head)
+
+  prove every id, rival in shop.jobs {
+    if rival.outranks(head) { not ids.has(id) }
+  }
+
+  prove every id, priority in shop.jobs {
+    if shop.gives_way_to(id, head) { shop.priority_stays(kind) }
+  } by {
+    priority_gives_no_way(shop, id)
+    prove shop.rules_out(kind, priority)
+  }
+}
+
+proof fn priority_gives_no_way(shop: Shop, id: Str) {
+  require shop.is_priority(id)
+  claim not shop.gives_way(shop.jobs[id])
+
+  prove every other, _ in shop.jobs { not shop.gives_way_to(other, shop.jobs[id]) }
+}
+
+// A release changes whether a job may reserve room only by taking it out of the pool.
+proof fn reservers_carry_on(start: Shop, releases: [Release], end: Shop) {
+  require end.follows(start, releases)
+  claim every id: Text { start.jobs.has(id) == end.jobs.has(id) }
+  claim every id, job in start.jobs {
+    end.jobs.get(id) is some(after)
+      and after.due == job.due
+      and after.arrival == job.arrival
+      and end.may_reserve(after)
+        == (start.may_reserve(job) and releases.count(release => release.job == id) == 0)
+  }
+
+  prove every name: Text { start.stages.has(name) == end.stages.has(name) }
+}
+
+// The priority job keeps its place for as long as it waits.
+proof fn keeps_priority(start: Shop, releases: [Release], end: Shop, id: Str) {
+  require end.follows(start, releases) and start.is_priority(id)
+  require releases.count(release => release.job == id) == 0
+  claim end.is_priority(id) and identical(end.jobs.get(id), start.jobs.get(id))
+
+  reservers_carry_on(start, releases, end)
+}
+
+// A job gives way until the priority job is released, and then it has no room.
+proof fn room_stays_taken(start: Shop, releases: [Release], end: Shop, id: Str, job: Job) {
+  require end.follows(start, releases) and start.gives_way_to(id, job)
+  claim if releases.count(release => release.job == id) == 0 {
+    end.gives_way(job)
+  } else {
+    not end.allows(:ordinary, job)
+  }
+
+  priority = start.jobs[id]
+  prove every name, _ in start.stages { end.stages.has(name) }
+  if releases.count(release => release.job == id) == 0 {
+    keeps_priority(start, releases, end, id)
+    prove every name, _ in start.stages {
+      if start.clash_at(job, priority, name) { end.clash_at(job, priority, name) }
+    }
+
+    prove end.gives_way_to(id, job)
+  } else {
+    prove every name, _ in start.stages {
+      start.load_from(releases, name) >= priority.contribution(name)
+    } by {
+      adds_its_share(start, releases, id, name)
+    }
+  }
+}
+
+proof fn adds_its_share(start: Shop, releases: [Release], id: Str, name: Str) {
+  require start.jobs.has(id) and releases.count(release => release.job == id) > 0
+  claim start.load_from(releases, name) >= start.jobs[id].contribution(name)
+
+  if releases.last() is some(last) and last.job != id {
+    adds_its_share(start, releases[..releases.size - 1], id, name)
+  }
+}
+
+// So no release makes an ordinary one possible, even if it ends a reservation.
+proof fn no_new_ordinary(start: Shop, releases: [Release], end: Shop) {
+  require start.leads_to(releases, end)
+  claim if start.lets_none_go(:ordinary) { end.lets_none_go(:ordinary) }
+
+  prove end.follows(start, releases)
+
+  nothing_newly_allowed(start, releases, end, :ordinary)
+  prove every _, job in end.jobs {
+    if end.lets_go(:ordinary, job) { not start.gives_way(job) }
+  } by {
+    prove every id, _ in start.jobs { not start.gives_way_to(id, job) } by {
+      if start.gives_way_to(id, job) { room_stays_taken(start, releases, end, id, job) }
+    }
+  }
+}
+
+proof fn stays_ruled_out(start: Shop, release: Release, end: Shop) {
+  require start.leads_to([release], end)
+  require start.jobs.has(release.job) and start.allows(release.kind, start.jobs[release.job])
+  claim every id, job in end.jobs {
+    end.rules_out(release.kind, job)
+      or (id != release.job
+        and identical(start.jobs.get(id), some(job))
+        and not start.rules_out(release.kind, job))
+  }
+
+  prove end.follows(start, [release])
+
+  nothing_newly_allowed(start, [release], end, release.kind)
+  prove every id, priority in start.jobs {
+    if start.is_priority(id) and not start.allows(release.kind, priority) {
+      end.priority_stays(release.kind) and every _, job in end.jobs {
+        if start.gives_way(job) { end.gives_way(job) }
+      }
+    }
+  } by {
+    keeps_priority(start, [release], end, id)
+    prove every _, job in end.jobs {
+      if start.gives_way(job) { end.gives_way(job) }
+    } by {
+      gives_way_to_priority(start, id, job)
+      room_stays_taken(start, [release], end, id, job)
+    }
+  }
+}
+
+// There's one priority job at most.
+proof fn gives_way_to_priority(shop: Shop, id: Str, job: Job) {
+  require shop.is_priority(id)
+  claim shop.gives_way(job) == shop.gives_way_to(id, job)
+
+  prove every other, _ in shop.jobs {
+    if shop.is_priority(other) { other == id }
+  }
+}
+
+proof fn giving_way_now(shop: Shop, job: Job) {
+  claim shop.gives_way_after([], job) == shop.gives_way(job)
+
+  prove every id, _ in shop.jobs { shop.is_priority_after([], id) == shop.is_priority(id) }
+  prove every id, _ in shop.jobs {
+    shop.gives_way_to_after([], id, job) == shop.gives_way_to(id, job)
+  }
+}
+
+proof fn giving_way_carries_on(
+  start: Shop,
+  earlier: [Release],
+  now: Shop,
+  later: [Release],
+  job: Job,
+) {
+  require now.follows(start, earlier)
+  claim start.gives_way_after(earlier + later, job) == now.gives_way_after(later, job)
+
+  prove every id: Text { start.jobs.has(id) == now.jobs.has(id) }
+  prove every id: Text {
+    start.gives_way_to_after(earlier + later, id, job) == now.gives_way_to_after(later, id, job)
+  } by {
+    priority_carries_on(start, earlier, now, later, id)
+    if now.is_priority_after(later, id) {
+      prove identical(start.jobs.get(id), now.jobs.get(id))
+      prove every name: Text {
+        start.stages.has(name) == now.stages.has(name)
+          and start.load_from(earlier + later, name)
+            == start.load_from(earlier, name) + now.load_from(later, name)
+      } by {
+        additions_carry_on(start, earlier, now, later, name)
+      }
+    }
+  }
+}
+
+proof fn priority_carries_on(
+  start: Shop,
+  earlier: [Release],
+  now: Shop,
+  later: [Release],
+  id: Str,
+) {
+  require now.follows(start, earlier)
+  claim start.is_priority_after(earlier + later, id) == now.is_priority_after(later, id)
+
+  reservers_carry_on(start, earlier, now)
+}
+
+// If a rival that could have had this turn gave way, so would the job that had it, or else the
+// priority job was passed over too, and the rival still gives way at the end.
+proof fn rival_gave_no_way(start: Shop, releases: [Release], end: Shop, at: Int, id: Str) {
+  require start.is_in_turn(releases) and end.follows(start, releases) and 0 <= at < releases.size
+
+  spec release = releases[at]
+
+  require end.jobs.has(id) and end.jobs.has(release.job)
+  require end.jumps_ahead(end.jobs[release.job], end.jobs[id], release.kind)
+
+  claim not start.gives_way_after(releases[..at], end.jobs[id])
+
+  prove start.is_next_after(releases[..at], release)
+  job = start.jobs[release.job]
+  rival = end.jobs[id]
+  prove rival.outranks(job)
+  prove every other, _ in start.jobs {
+    not start.gives_way_to_after(releases[..at], other, rival)
+  } by {
+    if start.gives_way_to_after(releases[..at], other, rival) {
+      if release.kind == :ordinary {
+        prove every name: Text { rival.contribution(name) <= job.contribution(name) }
+        prove start.gives_way_to_after(releases[..at], other, job)
+        prove start.gives_way_after(releases[..at], job)
+      } else {
+        passed_over_for_good(start, releases, at, other)
+        gives_way_at_the_end(start, releases, end, at, other, rival)
+      }
+    }
+  }
+}
+
+// A priority job that's passed over for an early release doesn't leave later in the review.
+proof fn passed_over_for_good(start: Shop, releases: [Release], at: Int, id: Str) {
+  require start.is_in_turn(releases) and 0 <= at < releases.size and releases[at].kind == :early
+  require start.is_priority_after(releases[..at], id)
+  require start.jobs.get(releases[at].job) is some(job) and start.jobs[id].outranks(job)
+  claim releases.count(release => release.job == id) == 0
+
+  earlier = releases[..at]
+  prove start.is_next_after(earlier, releases[at])
+  prove every other, _ in start.jobs {
+    not start.gives_way_to_after(earlier, other, start.jobs[id])
+  }
+
+  prove not start.gives_way_after(earlier, start.jobs[id])
+  prove not start.allows_after(earlier, :ordinary, id)
+    and not start.allows_after(earlier, :early, id)
+  prove every later in at..releases.size { releases[later].job != id } by {
+    prove start.is_next_after(releases[..later], releases[later])
+    prefix_adds_less(start, releases[..later], at)
+    prove releases[..later][..at] == earlier
+  }
+
+  prove releases == earlier + releases[at..]
+  prove releases[at..].count(release => release.job == id) == 0
+}
+
+proof fn gives_way_at_the_end(
+  start: Shop,
+  releases: [Release],
+  end: Shop,
+  at: Int,
+  id: Str,
+  job: Job,
+) {
+  require end.follows(start, releases) and 0 <= at <= releases.size
+  require start.gives_way_to_after(releases[..at], id, job)
+  require releases.count(release => release.job == id) == 0
+  claim end.gives_way(job)
+
+  prefix_adds_less(start, releases, at)
+  reservers_carry_on(start, releases, end)
+  prove identical(end.jobs.get(id), start.jobs.get(id))
+  prove end.is_priority(id)
+  prove every name, _ in start.stages { end.stages.has(name) }
+  prove end.gives_way_to(id, job)
+}
