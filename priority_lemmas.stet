@@ -316,3 +316,52 @@ proof fn gives_way_at_the_end(
   prove every name, _ in start.stages { end.stages.has(name) }
   prove end.gives_way_to(id, job)
 }
+
+// The job didn't give way, and no step is free, so both contribute wherever both visit.
+proof fn turn_spares_priority(start: Shop, earlier: [Release], release: Release) {
+  require start.is_next_after(earlier, release)
+  claim start.spares_priority(earlier, release)
+
+  job = start.jobs[release.job]
+  prove not start.gives_way_after(earlier, job)
+  prove every id, _ in start.jobs { not start.gives_way_to_after(earlier, id, job) }
+  prove every name: Text {
+    start.load_from(earlier + [release], name)
+      == start.load_from(earlier, name) + job.contribution(name)
+  }
+
+  prove every _, waiting in start.jobs {
+    waiting.is_released or every name: Text {
+      if waiting.visits(name) { waiting.contribution(name) > 0 }
+    }
+  } by {
+    route.every_step_counts(waiting.route)
+  }
+}
+
+// Every stage is empty, so the priority job fits, and any more urgent job is too large to.
+proof fn priority_goes_first(start: Shop, releases: [Release], end: Shop, id: Str) {
+  require start.leads_to(releases, end) and end.lets_none_go(:ordinary)
+  require start.is_priority(id) and start.has_none_out()
+  claim releases.first() is some(first) and first.job == id and first.kind == :ordinary
+
+  prove start.is_in_turn(releases) and end.follows(start, releases)
+
+  priority = start.jobs[id]
+  prove every name, stage in start.stages { stage.load == 0 } by {
+    prove every job in start.jobs.values() { job.load_on(name) == 0 }
+  }
+
+  prove every _, job in start.jobs { start.allows(:ordinary, job) == job.contends(start.stages) }
+  if releases.first() is some(first) {
+    prove start.is_next_after(releases[..0], first)
+    priority_gives_no_way(start, id)
+    giving_way_now(start, priority)
+    prove start.lets_go_after([], :ordinary, id)
+    prove start.allows(:ordinary, start.jobs[first.job])
+  } else {
+    keeps_priority(start, releases, end, id)
+    priority_gives_no_way(end, id)
+    prove end.lets_go(:ordinary, priority)
+  }
+}

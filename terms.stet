@@ -305,6 +305,25 @@ spec fn Shop.avoids_full_stages(self, earlier: [Release], release: Release) -> B
   }
 }
 
+// If the job is less urgent than the priority job of its turn, then once it's released, that still
+// has room at each stage that both visit.
+spec fn Shop.spares_priority(self, earlier: [Release], release: Release) -> Bool {
+  @jobs.get(release.job) is some(job) and every id, priority in @jobs {
+    if @is_priority_after(earlier, id) and priority.outranks(job) {
+      every name, stage in @stages {
+        if job.visits(name) and priority.visits(name) {
+          stage.load + @load_from(earlier + [release], name) + priority.contribution(name)
+            <= stage.limit
+        }
+      }
+    }
+  }
+}
+
+spec fn Shop.has_none_out(self) -> Bool {
+  every _, job in @jobs { not job.is_released }
+}
+
 // None of this job's steps is at a stage with a limit of 0 and no feed mark.
 spec fn Shop.avoids_closed_stages(self, release: Release) -> Bool {
   @jobs.get(release.job) is some(job) and every step in job.route.steps {
@@ -416,6 +435,10 @@ spec fn Job.outranks(self, rival: Job) -> Bool {
 
 spec fn Job.contribution(self, stage: Str) -> Int {
   route.contribution(@route.steps, @route.done, stage)
+}
+
+spec fn Job.visits(self, stage: Str) -> Bool {
+  any step in @route.steps { step.stage == stage }
 }
 
 // Whether any step after the job's first is at this stage.

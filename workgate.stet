@@ -426,6 +426,20 @@ pub fn Shop.review(edit self) -> List<Release> {
     turn_avoids_full_stages(old self, result[..at], release)
   }
 
+  // No release of a less urgent job leaves the priority job short of room where both go.
+  claim every at, release in result { (old self).spares_priority(result[..at], release) } by {
+    turn_spares_priority(old self, result[..at], release)
+  }
+
+  // Reserving never stalls the shop: if nothing is out, the priority job is the first to go.
+  claim every id, _ in old @jobs {
+    if (old self).is_priority(id) and (old self).has_none_out() {
+      result.first() is some(first) and first.job == id and first.kind == :ordinary
+    }
+  } by {
+    priority_goes_first(old self, result, self, id)
+  }
+
   // No job is released that visits a closed stage.
   claim every release in result { (old self).avoids_closed_stages(release) } by {
     closed_stays_closed(old self, release)
