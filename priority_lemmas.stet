@@ -2,6 +2,21 @@
 
 part of workgate
 
+// The ranking stays right through a change that leaves the pool and the limits as they were.
+proof fn ranking_stands(before: Shop, jobs: Map<Text, Job>, stages: Map<Text, Stage>) {
+  require every id, job in jobs { job.is_released or identical(before.jobs.get(id), some(job)) }
+  require every id, job in before.jobs { job.is_released or identical(jobs.get(id), some(job)) }
+  require every name, stage in before.stages {
+    stages.get(name) is some(after) and after.limit == stage.limit
+  }
+
+  claim before.cutoff is none or ranks_contenders(before.contenders, jobs, stages)
+
+  prove every _, job in before.jobs { job.contends(stages) == job.contends(before.stages) }
+  prove every _, job in jobs { not (job.is_released and job.contends(stages)) }
+  prove every _, job in before.jobs { not (job.is_released and job.contends(stages)) }
+}
+
 proof fn same_limits_same_contenders(
   jobs: Map<Text, Job>,
   before: Map<Text, Stage>,

@@ -175,6 +175,7 @@ pub fn Shop.add_stage(edit self, name: Str, limit: Duration, feed_at: Duration? 
   // No job can have a new stage on its route, so the stage starts empty.
   prove every job in @jobs.values() { job.load_on(name) == 0 and job.queued_at(name) == 0 }
   @stages[name] = Stage { limit: limit.micros(), feed_at: feed_at?.micros() }
+  proof ranking_stands(old self, @jobs, @stages)
 }
 
 // Changes a stage's limit. No job is called back, so this may leave the stage over its new limit.
@@ -233,6 +234,7 @@ pub fn Shop.set_feed_at(edit self, name: Str, feed_at: Duration?) fails Refusal 
   edit stage = @stages.get(name) else fail :unknown_stage(name)
   if feed_at is some(mark) and mark < 0s { fail :negative_feed_mark(name) }
   stage.feed_at = feed_at?.micros()
+  proof ranking_stands(old self, @jobs, @stages)
 }
 
 // Sets the cutoff, or clears it with none. The most urgent waiting job that's due at or before it
@@ -641,7 +643,8 @@ pub fn Shop.finish_step(edit self, id: Str, stage: Str, step: Int? = none) -> ig
   proof totals_are_in_range(self)
   edit job = @jobs[id]
   move_on(edit @stages, edit job)
-  job.route.stage()
+  proof ranking_stands(old self, @jobs, @stages)
+  @jobs[id].route.stage()
 }
 
 // Takes a released job from its current stage to its next.
@@ -703,6 +706,7 @@ pub fn Shop.report_work_left(edit self, id: Str, stage: Str, left: Duration, ste
   if not 0s <= left <= work { fail :work_left_out_of_range(work) }
   @stages[stage].queue += left.micros() - job.route.work_left
   job.route.set_work_left(left)
+  proof ranking_stands(old self, @jobs, @stages)
 }
 
 fn Shop.check_is_at(self, id: Str, stage: Str, step: Int?) fails Refusal {
