@@ -14,8 +14,6 @@ proof fn turns_keep_the_rules(start: Shop, releases: [Release], end: Shop) {
   } by {
     turns_keep_a_limit(start, releases, name)
   }
-
-  prove start.is_in_turn(releases) and end.follows(start, releases)
 }
 
 // The rule about limits, for one stage, by induction on the releases.
@@ -107,7 +105,6 @@ proof fn nobody_jumps(start: Shop, releases: [Release], end: Shop, release: Rele
   prove start.is_in_turn(releases) and end.follows(start, releases)
 
   if releases.find(release) is some(at) {
-    prove start.is_next_after(releases[..at], release)
     prove every id, waiting in end.jobs {
       not end.jumps_ahead(end.jobs[release.job], waiting, release.kind)
     } by {
@@ -145,19 +142,12 @@ proof fn prefix_adds_less(start: Shop, releases: [Release], at: Int) {
   claim every name: Text {
     start.load_from(releases[..at], name) <= start.load_from(releases, name)
       and start.queue_from(releases[..at], name) <= start.queue_from(releases, name)
-  } by {
-    prove start.load_from(releases, name)
-      == start.load_from(releases[..at], name) + start.load_from(releases[at..], name)
-    prove start.queue_from(releases, name)
-      == start.queue_from(releases[..at], name) + start.queue_from(releases[at..], name)
   }
 
   claim every id: Text {
     releases[..at].count(release => release.job == id)
       <= releases.count(release => release.job == id)
   }
-
-  prove releases == releases[..at] + releases[at..]
 }
 
 // But for giving way, making a release never makes another possible.
@@ -172,8 +162,6 @@ proof fn nothing_newly_allowed(start: Shop, releases: [Release], end: Shop, kind
   prove end.follows(start, releases)
   prove every name, _ in start.stages { end.stages.has(name) }
 }
-
-proof fn no_turns(shop: Shop) { claim shop.leads_to([], shop) }
 
 // Releasing the job that's next makes a list of one that's in turn.
 proof fn one_turn(start: Shop, release: Release, end: Shop) {

@@ -74,7 +74,6 @@ proof fn head_has_no_rival(shop: Shop, kind: ReleaseKind, ids: [Text]) {
   prove every id, priority in shop.jobs {
     if shop.gives_way_to(id, head) { shop.priority_stays(kind) }
   } by {
-    priority_gives_no_way(shop, id)
     prove shop.rules_out(kind, priority)
   }
 }
@@ -82,8 +81,6 @@ proof fn head_has_no_rival(shop: Shop, kind: ReleaseKind, ids: [Text]) {
 proof fn priority_gives_no_way(shop: Shop, id: Str) {
   require shop.is_priority(id)
   claim not shop.gives_way(shop.jobs[id])
-
-  prove every other, _ in shop.jobs { not shop.gives_way_to(other, shop.jobs[id]) }
 }
 
 // A release changes whether a job may reserve room only by taking it out of the pool.
@@ -151,8 +148,6 @@ proof fn no_new_ordinary(start: Shop, releases: [Release], end: Shop) {
   require start.leads_to(releases, end)
   claim if start.lets_none_go(:ordinary) { end.lets_none_go(:ordinary) }
 
-  prove end.follows(start, releases)
-
   nothing_newly_allowed(start, releases, end, :ordinary)
   prove every _, job in end.jobs {
     if end.lets_go(:ordinary, job) { not start.gives_way(job) }
@@ -197,16 +192,11 @@ proof fn stays_ruled_out(start: Shop, release: Release, end: Shop) {
 proof fn gives_way_to_priority(shop: Shop, id: Str, job: Job) {
   require shop.is_priority(id)
   claim shop.gives_way(job) == shop.gives_way_to(id, job)
-
-  prove every other, _ in shop.jobs {
-    if shop.is_priority(other) { other == id }
-  }
 }
 
 proof fn giving_way_now(shop: Shop, job: Job) {
   claim shop.gives_way_after([], job) == shop.gives_way(job)
 
-  prove every id, _ in shop.jobs { shop.is_priority_after([], id) == shop.is_priority(id) }
   prove every id, _ in shop.jobs {
     shop.gives_way_to_after([], id, job) == shop.gives_way_to(id, job)
   }
@@ -265,17 +255,14 @@ proof fn rival_gave_no_way(start: Shop, releases: [Release], end: Shop, at: Int,
 
   claim not start.gives_way_after(releases[..at], end.jobs[id])
 
-  prove start.is_next_after(releases[..at], release)
   job = start.jobs[release.job]
   rival = end.jobs[id]
-  prove rival.outranks(job)
   prove every other, _ in start.jobs {
     not start.gives_way_to_after(releases[..at], other, rival)
   } by {
     if start.gives_way_to_after(releases[..at], other, rival) {
       if release.kind == :ordinary {
         prove every name: Text { rival.contribution(name) <= job.contribution(name) }
-        prove start.gives_way_to_after(releases[..at], other, job)
         prove start.gives_way_after(releases[..at], job)
       } else {
         passed_over_for_good(start, releases, at, other)
@@ -293,10 +280,6 @@ proof fn passed_over_for_good(start: Shop, releases: [Release], at: Int, id: Str
   claim releases.count(release => release.job == id) == 0
 
   earlier = releases[..at]
-  prove start.is_next_after(earlier, releases[at])
-  prove every other, _ in start.jobs {
-    not start.gives_way_to_after(earlier, other, start.jobs[id])
-  }
 
   prove not start.gives_way_after(earlier, start.jobs[id])
   prove not start.allows_after(earlier, :ordinary, id)
@@ -362,21 +345,19 @@ proof fn priority_goes_first(start: Shop, releases: [Release], end: Shop, id: St
 
   prove start.is_in_turn(releases) and end.follows(start, releases)
 
-  priority = start.jobs[id]
   prove every name, stage in start.stages { stage.load == 0 } by {
     prove every job in start.jobs.values() { job.load_on(name) == 0 }
   }
 
   prove every _, job in start.jobs { start.allows(:ordinary, job) == job.contends(start.stages) }
+
   if releases.first() is some(first) {
     prove start.is_next_after(releases[..0], first)
     priority_gives_no_way(start, id)
-    giving_way_now(start, priority)
     prove start.lets_go_after([], :ordinary, id)
     prove start.allows(:ordinary, start.jobs[first.job])
   } else {
     keeps_priority(start, releases, end, id)
     priority_gives_no_way(end, id)
-    prove end.lets_go(:ordinary, priority)
   }
 }

@@ -29,7 +29,6 @@ pub fn Ranking.first(self) -> read Entry? {
     if @has(entry) { result is some(first) and first.rank <= entry.rank }
   }
 
-  proof heap_root_is_minimum(@heap.items(), comes_first)
   @heap.peek()
 }
 

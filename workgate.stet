@@ -481,10 +481,14 @@ fn Shop.release_all(edit self, kind: ReleaseKind) -> List<Release> {
 
   candidates = @candidates(kind)
   var releases = List<Release>()
-  proof no_turns(self)
   for index, id in candidates {
+    // The releases so far were made in turn.
     invariant (old self).leads_to(releases, self)
+
+    // A job that fits but gives way has no room left once the priority job has gone early.
     invariant kind == :ordinary or @lets_none_go(:ordinary)
+
+    // One pass is enough, since a job that's been passed over stays ruled out.
     invariant @lists_from(kind, candidates, index)
 
     proof next_or_ruled_out(self, kind, candidates, index)
@@ -511,10 +515,6 @@ fn Shop.candidates(self, kind: ReleaseKind) -> List<Text> {
   var ids = List<Text>()
   for id, _ in @jobs {
     invariant every listed in ids { @jobs.has(listed) and not _rest.has(listed) }
-    invariant every at, listed in ids {
-      every later in at + 1..ids.size { ids[later] != listed }
-    }
-
     invariant every other, job in @jobs {
       _rest.has(other) or @rules_out(kind, job) or ids.has(other)
     }
@@ -530,7 +530,6 @@ fn Shop.priority_must_wait(self, kind: ReleaseKind) -> Bool {
   claim if result { @priority_stays(kind) }
 
   id = @priority_job() else return false
-  prove @is_priority(id)
   not @may_release(id, kind)
 }
 
