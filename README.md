@@ -23,6 +23,7 @@ fn main() {
   shop.add_job("gate", now + 24h, route)
   shop.add_job("rail", now + 48h, route)
 
+  shop.set_cutoff(now)
   for release in shop.review() { Console.print("start {release.job} ({release.kind})") }
   if shop.job("rail") is some(:blocked(bottleneck)) {
     Console.print("rail waits for {bottleneck.stage}")
@@ -30,6 +31,7 @@ fn main() {
 
   // The saw now has nothing to do, so it's fed although weld has too little room for the rail.
   shop.finish_step("gate", "saw", step: 1)
+  shop.set_cutoff(Clock.now())
   for release in shop.review() { Console.print("start {release.job} ({release.kind})") }
 }
 ```
@@ -49,13 +51,21 @@ This prints:
 | `review()` | Releases jobs, and returns them in order, each marked `ordinary` or `early`. |
 | `finish_step(id, stage, step = none)` | Frees the step's room, and returns the next stage. After its last step, a job is forgotten. |
 | `report_work_left(id, stage, left, step = none)` | Says how much of the current step is left. That changes the queue, and not the load. |
-| `job(id)` | Says that a job `fits`, is `blocked` by a bottleneck, or is `at` a stage. |
-| `stage(name)` | Returns a stage's limit, feed mark (`feed_at`), load and queue. |
+| `job(id)` | Says that a job `fits`, is `blocked` by a bottleneck, `gives_way` to the priority job, or is `at` a stage. |
+| `stage(name)` | Returns a stage's limit, feed mark (`feed_at`), load, queue and `reserved` room. |
 | `pool()` | Lists the waiting jobs, most urgent first. |
+| `set_cutoff(cutoff)`, `cutoff()` | Set the cutoff to a moment or none, and read it back. It starts as none. A change releases no job, and calls none back. |
+| `priority_job()` | Returns the id of the job that reserves room, or none. |
 | `set_limit(name, limit)`, `set_feed_at(name, feed_at)`, `set_due(id, due)`, `cancel(id)` | Change the plan. A new limit or mark calls no job back. |
 
 Only `review` releases jobs, so call it after each change, or on a timer. A bad call fails with a
 `Refusal`.
+
+**Set the cutoff to the present time before each review,** as above. The most urgent overdue job then
+reserves the room that it needs, and less urgent jobs leave that free. With no cutoff, smaller jobs take
+each bit of room as it comes free, and can overtake a large one for ever. There's a price: the longest
+waits shrink, but more jobs may be a little late, since room stands unused while it's reserved. And a
+job that's larger than a limit reserves nothing, so it can still wait for ever.
 
 **Give the step's number in each report.** `step` counts from 1 along the route. If the job is at that
 stage but on another step, the report is refused with `job_is_on_step`, which holds the number of the
@@ -80,18 +90,29 @@ To open it again, put both back. `stage(name)` tells you what they are before yo
   release until that step is finished. Above, each job counts for 2 hours at saw and 3 at weld. Each
   contribution is rounded up to a microsecond, so seven sevenths of an hour don't quite fit in one.
 - **Ordinary releases.** A review goes through the pool by due date, and then by arrival. It releases
-  each job that keeps all of its stages within their limits, and passes over the others.
+  each job that keeps all of its stages within their limits and doesn't give way, and passes over the
+  others.
 - **Early releases.** A stage's *queue* is the work that's standing at it now, with no discount. If
   that's still `feed_at` or less after the ordinary releases, the stage is *idle*, and gets the most
-  urgent jobs that start there and aren't held back, until it isn't idle or there are none. Use
-  `feed_at: 30m` to feed it half an hour before it runs dry, or `feed_at: none` for a stage that may
-  stand idle.
+  urgent jobs that start there, aren't held back and don't give way, until it isn't idle or there are
+  none. Use `feed_at: 30m` to feed it half an hour before it runs dry, or `feed_at: none` for a stage
+  that may stand idle.
 - **Held back.** A stage is *full* when its load is at or over its limit, so a limit of 0 is always
   full. A job is *held back* while any step after its first is at a full stage, even a later visit to
   its own first stage. The first step never holds it back. That's judged just before each release, so
   one early release may still take a stage from under its limit to over it.
 - **Bottleneck.** A blocked job names the stage that it would take furthest over its limit. That
   needn't be the full stage that holds it back.
+- **The priority job** is the most urgent waiting job that's due at or before the cutoff, leaving out
+  any whose contribution at some stage is more than that stage's whole limit. It *reserves* its
+  contribution at each stage on its route. That isn't load, so it changes no bottleneck and makes no
+  stage full. The job leaves by the rules above, and the next one takes over at once, even within a
+  review.
+- **Giving way.** A less urgent job *gives way* if, at a stage that both jobs visit, the load, the
+  reserved room and its own contribution add up to more than the limit. It isn't released, ordinary or
+  early, even if that leaves a stage idle. If it has room, its status is `gives_way`, with a
+  `Reservation` that names the priority `job` and the first such `stage` on its own route. If it lacks
+  room, it's `blocked`.
 
 The jobs in a shop can add up to as much work as a Duration holds, which is about 36,000 years. A
 review looks at every job. In [bench/main.stet](bench/main.stet), with five steps a job, reviewing a
@@ -100,28 +121,40 @@ sorts the jobs that could have it, and took about 6 ms and 1.5 s. So with a revi
 the total time grows with the square of the pool: clearing 10,000 one-step jobs that way took 8 s, and
 20,000 took 46 s. Review a large pool on a timer. A job takes about 1 KB.
 
+A cutoff adds little to that. Moving it, or asking about a job or a stage, doesn't search the pool.
+Setting one where there was none does, and so does raising a limit while there is one. Each of those
+took under 1 ms for 10,000 jobs, and about 70 ms for a million.
+
 ## What's proved
 These hold for every shop, after any series of calls.
 
 - **Limits.** An ordinary release never pushes a stage over its limit, or further over it. A stage's
   limit and feed mark are what you set: only `set_limit` changes a limit, and only `set_feed_at` a
-  mark. Neither changes anything else.
+  mark. Neither changes any other setting, load or job.
 - **Early releases.** Every other release is marked `early`. It's made while the job's first stage is
-  idle and no waiting job fits, so a job that fits is never marked early. When the review ends, each
-  early job has a stage on its route that's over its limit.
+  idle and any job that fits gives way, so a job that fits is never marked early. When the review ends,
+  each early job has a stage on its route that's over its limit.
 - **Full stages.** No release, ordinary or early, is of a job that has a step after its first at a stage
   that's full at that moment. So if a review adds to a stage's load, and releases no job that starts
   there, the load would still be under the limit without one of the jobs that it released.
 - **Closed stages.** While a stage's limit is 0 and its mark is none, no job that visits it is released.
-- **Urgency.** Each ordinary release is of the most urgent job that fits at that moment, and each early
-  one is of the most urgent job that starts at an idle stage and isn't held back. No two jobs are
-  equally urgent, and a job keeps its place in the order of arrival. `pool()` lists just the waiting
-  jobs, most urgent first.
+- **The priority job.** `priority_job()` names just the job that's described above. Only `set_cutoff`
+  changes the cutoff, and it changes no job, load, queue, limit or mark.
+- **Reserved room.** No release of a less urgent job, ordinary or early, leaves the priority job of that
+  moment short of room at a stage that both visit.
+- **No stalling.** If there's a priority job and no released job is unfinished, a review releases it
+  first, as an ordinary release.
+- **Urgency.** Of the jobs that don't give way at that moment, each ordinary release is of the most
+  urgent that fits, and each early one is of the most urgent that starts at an idle stage and isn't held
+  back. No two jobs are equally urgent, and a job keeps its place in the order of arrival. `pool()`
+  lists just the waiting jobs, most urgent first.
 - **Reviews.** A review leaves no job in the pool that fits, or that starts at an idle stage and isn't
-  held back. It returns exactly the jobs that left the pool, once each, in their turn.
+  held back, unless that job gives way. It returns exactly the jobs that left the pool, once each, in
+  their turn.
 - **Loads.** Each stage's load is the sum of the contributions of the released jobs that haven't
   finished there, and its queue is the work left of the steps that they're on there. `stage(name)`
-  reports those, and the stage's limit and mark.
+  reports those, the stage's limit and mark, and the priority job's contribution there, or 0 if there's
+  no such job. Reserved room is never counted in a load.
 - **Jobs.** Only a review releases a job, and none goes back to the pool. A job leaves the shop only by
   its last step or by `cancel`. Calls about one job leave all the other jobs as they were.
 - **Reports.** A report that gives a step's number is accepted only while the job is on that step, and
@@ -133,30 +166,37 @@ These hold for every shop, after any series of calls.
 - **Capacity.** The most work that a shop can hold is exactly the longest Duration.
 - **Bottlenecks.** A waiting job is reported as blocked exactly when it doesn't fit. Its bottleneck
   lacks just the room that's reported, and no stage on its route lacks more.
+- **Giving way.** A waiting job that has room is reported as giving way exactly when it does, with the
+  priority job and the first such stage on its route.
 - **No panics.** No call panics, overflows or runs for ever.
 
-The claims are in [workgate.stet](workgate.stet), [route.stet](route.stet) and
-[proved.stet](proved.stet), and are written in the terms of [terms.stet](terms.stet).
+The claims are in [workgate.stet](workgate.stet), [route.stet](route.stet), [ranking.stet](ranking.stet)
+and [proved.stet](proved.stet), and are written in the terms of [terms.stet](terms.stet).
 
 ### Where the proofs stop
-- They assume that Stet's standard library keeps its own claims, as for maps, sorting and Durations.
+- They assume that Stet's standard library keeps its own claims, as for maps, heaps, sorting and
+  Durations.
 - They say nothing about speed, or about running out of memory.
-- They know only what you report. If a finished step is never reported, its room stays taken. If
-  it's reported twice with no number, and the job is at that stage again, the second report finishes
-  that visit too. Even with a number, a report is about whichever job has that id now.
+- They know only what you report. If a finished step is never reported, its room stays taken, and a
+  priority job that needs that room keeps others waiting too. If it's reported twice with no number, and
+  the job is at that stage again, the second report finishes that visit too. Even with a number, a
+  report is about whichever job has that id now.
 - They set no limit on the load from jobs that start at a stage, which is fed for as long as it's idle.
   And one early job can take any stage on its route over its limit by as much as it needs there.
-- They don't say that every job is released in the end. Smaller jobs can keep overtaking a large one,
-  or keep a later stage on its route full.
+- They don't say that every job is released in the end. Smaller jobs can keep overtaking one that isn't
+  the priority job, or keep a later stage on its route full. And a more urgent job that's larger than a
+  limit can go early, and take the room that the priority job has reserved.
 - The demo and the benchmark aren't proved.
 
 ### What's only tested
 - Which `Refusal` a call gets when it has several faults, and the text of each.
 - Which of two equal bottlenecks is named.
 - That `feed_at` is 0 if you leave it out of `add_stage`, and `step` is none if you leave it out.
+- That a pool of 100,001 overdue jobs is added, reviewed and shown job by job in under 10 seconds. It
+  takes about 0.2 s.
 
 [tests/model.tests](tests/model.tests) compares every call with a plain model, on amounts from a
 microsecond to the most that a shop can hold. No rule is left to a check at run time.
 
-`stet prove --thorough` and `stet test --thorough` check all of this. `slow/import.sh` adds the package
-to a new project, runs the example above, and proves the claims again there.
+`stet prove --thorough` and `stet test --thorough --scripts` check all of this. `slow/import.sh` adds
+the package to a new project, runs the example above, and proves the claims again there.

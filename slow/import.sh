@@ -1,7 +1,7 @@
 #!/bin/sh
 # Adds the package to a new project, runs the README's example there, and proves the claims again.
 # An importer doesn't get proofs/found/, so a proof that leans on it would fail only here.
-# It takes about a minute.
+# It takes a minute or two.
 set -eu
 
 package=$(cd "$(dirname "$0")/.." && pwd)
