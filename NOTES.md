@@ -1,16 +1,22 @@
 # Notes
 
 ## Open questions about the spec
-There are none. The owner's answers to the earlier ones are among the rules below.
+- **Should a paused job that's overdue reserve room?** The ticket on pausing doesn't mention the cutoff.
+  For now it doesn't: a paused job is never the priority job, and the next one takes over. If it kept its
+  priority, others would give way to a job that can't be released, even in an empty shop, which rule 14
+  forbids. The price is that, once it's resumed, it may have to wait for room that others took meanwhile.
+
+The owner's answers to the earlier questions are among the rules below.
 
 ## Rules that must always hold
 A stage is *full* when its load is at or over its limit. A job is *held back* while any step after its
 first is at a full stage, even a later visit to its own first stage.
 
 The *priority job* is the most urgent waiting job that's due at or before the cutoff, leaving out any
-whose contribution at some stage is more than that stage's whole limit. It *reserves* its contribution
-at each stage. A less urgent job *gives way* if, at a stage that both visit, the load, the reserved room
-and its own contribution add up to more than the limit. With no cutoff, there's no priority job.
+that's paused, or whose contribution at some stage is more than that stage's whole limit. It *reserves*
+its contribution at each stage. A less urgent job *gives way* if, at a stage that both visit, the load,
+the reserved room and its own contribution add up to more than the limit. With no cutoff, there's no
+priority job.
 
 1. An ordinary release never pushes any stage over its limit.
 2. A job that doesn't fit is released only when its first stage is idle, and is then marked as early.
@@ -18,10 +24,10 @@ and its own contribution add up to more than the limit. With no cutoff, there's 
 3. Each stage's load is the sum of the contributions of released jobs that haven't finished there.
    Reserved room is never counted in it.
 4. A review leaves no job waiting that fits, or that starts at an idle stage and isn't held back,
-   unless that job gives way.
+   unless that job is paused or gives way.
 5. When jobs compete for room, or for an idle stage, the more urgent one gets it. The jobs that
    compete for room are those that fit, and those that compete for an idle stage are the rest,
-   unless they're held back. A job that gives way competes for neither.
+   unless they're held back. A job that's paused or gives way competes for neither.
 6. No job is lost or released twice, and a call that's refused changes nothing.
 7. A blocked job names a stage that really has no room for it.
 8. The cutoff, and each stage's limit and feed mark, stay as the caller last set them.
@@ -36,6 +42,10 @@ and its own contribution add up to more than the limit. With no cutoff, there's 
 14. Reserving never stalls the shop: if there's a priority job and no released job is unfinished, a
     review releases it.
 15. Changing the cutoff releases no job and calls none back.
+16. No job is released while it's paused. A job is paused from `pause` until `resume`, and a new job
+    isn't paused.
+17. Pausing and resuming never change a job's due date, or its place in the pool's order. Neither
+    releases a job or changes a load.
 
 ## Other rules
 - Stage names and job ids are any text, compared exactly.
