@@ -10,6 +10,8 @@ pub type Call =
   | set_cutoff(Moment?)
   | add_job(Text, Moment, List<Step>)
   | set_due(Text, Moment)
+  | pause(Text)
+  | resume(Text)
   | cancel(Text)
   | review
   | finish_step(Text, Text, Int?)
@@ -32,6 +34,8 @@ pub fn make_any_call(edit shop: Shop, call: Call) {
     :set_cutoff(cutoff) => shop.set_cutoff(cutoff)
     :add_job(id, due, steps) => shop.add_job(id, due, steps)
     :set_due(id, due) => shop.set_due(id, due)
+    :pause(id) => shop.pause(id)
+    :resume(id) => shop.resume(id)
     :cancel(id) => shop.cancel(id)
     :review => _ = shop.review()
     :finish_step(id, stage, step) => _ = shop.finish_step(id, stage, step)

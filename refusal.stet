@@ -13,6 +13,8 @@ pub type Refusal =
   // The shop has taken 2^63 - 1 jobs in its life. Finishing some doesn't help.
   | too_many_jobs
   | not_released(Text)
+  // Only a job that's in the pool can be paused or resumed.
+  | already_released(Text)
   // The report named another stage. This holds the one that the job is at.
   | job_is_at(Text)
   // The report had the right stage but another step's number. This holds the number of the step
@@ -35,6 +37,7 @@ pub Refusal is Shown {
       :too_much_work => "the shop's jobs would add up to more work than a Duration can hold"
       :too_many_jobs => "the shop has taken as many jobs as it can number"
       :not_released(job) => "{job} is still in the pool"
+      :already_released(job) => "{job} has already been released"
       :job_is_at(stage) => "the job is at {stage}, and not at the stage that was reported"
       :job_is_on_step(step) => "the job is on step {step}, and not on the step that was reported"
       :work_left_out_of_range(work) => "the work left has to be from 0 to the step's {work}"

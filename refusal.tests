@@ -11,6 +11,7 @@ test "a refusal says what was wrong, and names the stage or job" {
     (:too_much_work, "the shop's jobs would add up to more work than a Duration can hold"),
     (:too_many_jobs, "the shop has taken as many jobs as it can number"),
     (:not_released("gate"), "gate is still in the pool"),
+    (:already_released("gate"), "gate has already been released"),
     (:job_is_at("weld"), "the job is at weld, and not at the stage that was reported"),
     (:job_is_on_step(2), "the job is on step 2, and not on the step that was reported"),
     (:work_left_out_of_range(2h), "the work left has to be from 0 to the step's 7200s"),

@@ -63,6 +63,21 @@ spec fn Shop.is_fault_of_report(self, reason: Refusal, id: Str, stage: Str, step
   }
 }
 
+// What the refusal says is true of a job that was to be paused or resumed.
+spec fn Shop.is_fault_of_pause(self, reason: Refusal, id: Str) -> Bool {
+  job = @jobs.get(id) else return reason is :unknown_job(named) and named == id
+  reason is :already_released(named) and named == id and job.is_released
+}
+
+// The job is now paused or not, as given. Nothing else about it has changed, nor any other job, nor
+// any stage.
+spec fn Shop.differs_only_by_pause(self, before: Shop, id: Str, is_paused: Bool) -> Bool {
+  before.jobs.get(id) is some(job)
+    and identical(@jobs.get(id), some(Job { ..job, is_paused }))
+    and @keeps_other_jobs(before, id)
+    and identical(@stages, before.stages)
+}
+
 // No more urgent job could reserve room in this one's place.
 spec fn Shop.is_priority(self, id: Str) -> Bool {
   @jobs.get(id) is some(job)
@@ -136,7 +151,7 @@ spec fn Shop.first_gives_way_at(self, reservation: Reservation, job: Job) -> Boo
 
 // The rule for each kind of release, in terms of the job's steps, with no reserved room counted.
 spec fn Shop.allows(self, kind: ReleaseKind, job: Job) -> Bool {
-  not job.is_released and match kind {
+  job.is_ready() and match kind {
     :ordinary => every name, stage in @stages {
       job.contribution(name) == 0 or stage.load + job.contribution(name) <= stage.limit
     }
@@ -235,7 +250,7 @@ spec fn Shop.is_priority_after(self, earlier: [Release], id: Str) -> Bool {
 // This is what `allows` would say once the earlier releases had been made.
 spec fn Shop.allows_after(self, earlier: [Release], kind: ReleaseKind, id: Str) -> Bool {
   @jobs.get(id) is some(job)
-    and not job.is_released
+    and job.is_ready()
     and earlier.count(release => release.job == id) == 0
     and match kind {
       :ordinary => every name, stage in @stages {
@@ -380,11 +395,11 @@ spec fn Shop.is_overloaded_by(self, job: Job) -> Bool {
   any name, stage in @stages { job.contribution(name) > 0 and stage.load > stage.limit }
 }
 
-// The rival is more urgent and still waits, though it could have gone in this job's place: it needs
-// no more room at any stage, or it starts at the stage that was fed, doesn't give way, and goes on
-// to no full stage that the job doesn't go on to as well.
+// The rival is more urgent, isn't paused and still waits, though it could have gone in this job's
+// place: it needs no more room at any stage, or it starts at the stage that was fed, doesn't give
+// way, and goes on to no full stage that the job doesn't go on to as well.
 spec fn Shop.jumps_ahead(self, job: Job, rival: Job, kind: ReleaseKind) -> Bool {
-  not rival.is_released and rival.outranks(job) and match kind {
+  rival.is_ready() and rival.outranks(job) and match kind {
     :ordinary => every stage: Text { rival.contribution(stage) <= job.contribution(stage) }
     :early => rival.route.steps[0].stage == job.route.steps[0].stage
       and not @gives_way(rival)
@@ -427,6 +442,9 @@ spec fn Shop.is_in_order(self, ids: [Text]) -> Bool {
     }
   }
 }
+
+// The job is in the pool, and isn't paused.
+spec fn Job.is_ready(self) -> Bool { not @is_released and not @is_paused }
 
 // Whether this job is the more urgent of the two.
 spec fn Job.outranks(self, rival: Job) -> Bool {

@@ -34,6 +34,8 @@ pub type JobStatus =
   | blocked(Bottleneck)
   // It's in the pool and has room, but would take some that's reserved for the priority job.
   | gives_way(Reservation)
+  // It's in the pool, and won't be released until it's resumed, whether or not it has room.
+  | paused
   // It has been released, and this is the stage of its current step.
   | at(Text)
 
@@ -68,7 +70,13 @@ type Amount = Int where 0 <= it <= max_work
 
 type Stage { limit: Amount, feed_at: Amount?, load: Int = 0, queue: Int = 0 }
 
-type Job { due: Moment, arrival: Int, route: Route, is_released: Bool = false }
+type Job {
+  due: Moment,
+  arrival: Int,
+  route: Route,
+  is_released: Bool = false,
+  is_paused: Bool = false,
+}
 
 // The stages of a process, and the jobs that are waiting to enter it or are on their way through.
 pub type Shop {
@@ -96,6 +104,7 @@ pub type Shop {
     job.is_released
       or (job.route.done == 0 and job.route.work_left == job.route.steps[0].work.micros())
   }
+  claim every _, job in @jobs { not (job.is_paused and job.is_released) }
   claim @booked == @jobs.values().sum(job => job.route.work) and @booked <= max_work
   // No two jobs are equally urgent, and the next one to arrive loses a tie with any that's here.
   claim every id, job in @jobs {
@@ -112,6 +121,10 @@ pub type Shop {
     every id, job in @jobs {
       job.is_released == ((old @jobs).get(id)?.is_released else false)
     }
+  }
+  // Nothing else pauses or resumes a job, and a new one isn't paused.
+  claim every pub method except [pause, resume] {
+    every id, job in @jobs { job.is_paused == ((old @jobs).get(id)?.is_paused else false) }
   }
   // A job keeps its place in the order of arrival, and a new one comes after all the others.
   claim every pub method {
@@ -391,6 +404,32 @@ pub fn Shop.set_due(edit self, id: Str, due: Moment) fails Refusal {
   tidy(edit @contenders, @jobs, @stages)
 }
 
+// Keeps a waiting job from being released until it's resumed. It keeps its place in the pool.
+pub fn Shop.pause(edit self, id: Str) fails Refusal {
+  claim succeeds == ((old @jobs).get(id) is some(job) and not job.is_released)
+  claim if succeeds { @differs_only_by_pause(old self, id, true) }
+  claim if fails { identical(self, old self) }
+  claim if fails reason { @is_fault_of_pause(reason, id) }
+
+  @set_paused(id, true)
+}
+
+// Makes a waiting job like any other again, however many times it was paused.
+pub fn Shop.resume(edit self, id: Str) fails Refusal {
+  claim succeeds == ((old @jobs).get(id) is some(job) and not job.is_released)
+  claim if succeeds { @differs_only_by_pause(old self, id, false) }
+  claim if fails { identical(self, old self) }
+  claim if fails reason { @is_fault_of_pause(reason, id) }
+
+  @set_paused(id, false)
+}
+
+fn Shop.set_paused(edit self, id: Str, is_paused: Bool) fails Refusal {
+  edit job = @jobs.get(id) else fail :unknown_job(id)
+  if job.is_released { fail :already_released(id) }
+  job.is_paused = is_paused
+}
+
 // Takes a job out of the shop. If it has been released, that frees the room that it still takes.
 pub fn Shop.cancel(edit self, id: Str) fails Refusal {
   claim succeeds == (old @jobs).has(id) and not @jobs.has(id)
@@ -405,7 +444,8 @@ pub fn Shop.cancel(edit self, id: Str) fails Refusal {
 // Goes through the pool, most urgent job first, and releases each job that fits. Any stage that's
 // still idle is then fed with the most urgent jobs that start there, until it isn't. That passes
 // over a job while any step after its first is at a full stage. Neither kind of release is of a job
-// that gives way to the priority job. Returns the releases in the order that they were made.
+// that's paused, or gives way to the priority job. Returns the releases in the order that they were
+// made.
 pub fn Shop.review(edit self) -> List<Release> {
   // Apart from what the early releases add, no stage is pushed over its limit, or further over it.
   claim every name, stage in @stages {
@@ -419,6 +459,9 @@ pub fn Shop.review(edit self) -> List<Release> {
   claim @lets_none_go(:ordinary) and @lets_none_go(:early)
 
   claim released_exactly(result, old @jobs, @jobs)
+
+  // No job is released while it's paused.
+  claim every release in result { not (old @jobs)[release.job].is_paused }
 
   // Each release in the list is the one that was next, given those that are listed before it.
   claim (old self).is_in_turn(result)
@@ -539,7 +582,7 @@ fn Shop.may_release(self, id: Str, kind: ReleaseKind) -> Bool {
 
   proof totals_are_in_range(self)
   job = @jobs[id]
-  if job.is_released { return false }
+  if job.is_released or job.is_paused { return false }
   proof route.every_step_counts(job.route)
   match kind {
     :ordinary => job.route.shares.all((name, share) => share <= @stages[name].room())
@@ -763,13 +806,15 @@ pub fn Shop.job(self, id: Str) -> JobStatus? {
     match status {
       :fits => @lets_go(:ordinary, job)
       :gives_way(reservation) => @allows(:ordinary, job) and @first_gives_way_at(reservation, job)
-      :blocked(bottleneck) => not job.is_released and @is_bottleneck(bottleneck, job)
+      :blocked(bottleneck) => job.is_ready() and @is_bottleneck(bottleneck, job)
+      :paused => job.is_paused
       :at(stage) => job.is_at(stage)
     }
   }
 
   job = try @jobs.get(id)
   if job.is_released { return :at(job.route.stage()) }
+  if job.is_paused { return :paused }
   proof totals_are_in_range(self)
   stage = @tightest(job.route.shares) else {
     return if @reservation_against(id) is some(reservation) {

@@ -1,0 +1,78 @@
+// A paused job keeps its place in the pool, and isn't released until it's resumed.
+import workgate { Bottleneck, Shop }
+import ./helpers { day, review, send_out, steps, unfed_shop }
+
+// A shop whose only stage is saw, with these jobs in its pool, due a day apart.
+fn saw_shop(jobs: [(Str, Duration)]) -> Shop {
+  var shop = unfed_shop([("saw", 10h)])
+  for index, (id, work) in jobs { shop.add_job(id, day(index + 1), steps([("saw", work)])) }
+  shop
+}
+
+test "a paused job's room goes to the next jobs, and it waits like any other once resumed" {
+  var shop = saw_shop([("A", 6h), ("B", 6h), ("C", 3h)])
+  shop.pause("A")
+  expect shop.job("A") == :paused
+  expect review(edit shop) == ["B", "C"] and shop.stage("saw")?.load == 9h
+  expect shop.pool() == ["A"] and shop.job("A") == :paused
+  shop.resume("A")
+  expect shop.job("A") == :blocked(Bottleneck { stage: "saw", needed: 6h, shortfall: 5h })
+  shop.finish_step("B", "saw")
+  expect review(edit shop) == ["A"]
+}
+
+test "a paused job doesn't go early, and the idle stage takes the next" {
+  var shop = saw_shop([("A", 3h), ("B", 4h)])
+  shop.set_limit("saw", 2h)
+  shop.set_feed_at("saw", 0s)
+  for id in ["A", "B"] { shop.pause(id) }
+  expect review(edit shop).is_empty()
+  shop.resume("B")
+  expect review(edit shop) == ["B!"]
+  shop.resume("A")
+  expect review(edit shop).is_empty()
+  shop.finish_step("B", "saw")
+  expect review(edit shop) == ["A!"]
+}
+
+test "pauses aren't counted, and a job keeps its place among those that are due with it" {
+  var shop = saw_shop([])
+  for id in ["A", "B", "C"] { shop.add_job(id, day(1), steps([("saw", 1h)])) }
+  shop.pause("A")
+  shop.pause("A")
+  expect shop.pool() == ["A", "B", "C"]
+  shop.resume("A")
+  shop.resume("B")
+  expect shop.stage("saw")?.load == 0h
+  expect review(edit shop) == ["A", "B", "C"]
+}
+
+test "a new due date leaves a job paused, and reports about it are refused" {
+  var shop = saw_shop([("A", 1h), ("B", 1h)])
+  shop.pause("B")
+  shop.set_due("B", day(0))
+  expect shop.pool() == ["B", "A"] and shop.job("B") == :paused
+  expect review(edit shop) == ["A"]
+  expect shop.finish_step("B", "saw") fails :not_released("B")
+  expect shop.report_work_left("B", "saw", 0s) fails :not_released("B")
+}
+
+test "a paused job's id is taken until it's canceled, and a new job with that id isn't paused" {
+  var shop = saw_shop([("A", 1h)])
+  shop.pause("A")
+  expect shop.add_job("A", day(2), steps([("saw", 2h)])) fails :duplicate_job("A")
+  shop.cancel("A")
+  shop.add_job("A", day(2), steps([("saw", 2h)]))
+  expect shop.job("A") == :fits
+  expect review(edit shop) == ["A"]
+}
+
+test "a released or unknown job can't be paused or resumed" {
+  var shop = saw_shop([])
+  send_out(edit shop, "A", [("saw", 1h)])
+  expect shop.pause("A") fails :already_released("A")
+  expect shop.resume("A") fails :already_released("A")
+  expect shop.pause("Z") fails :unknown_job("Z")
+  expect shop.resume("Z") fails :unknown_job("Z")
+  expect shop.job("A") == :at("saw") and shop.stage("saw")?.load == 1h
+}
