@@ -89,10 +89,10 @@ spec fn Shop.may_reserve(self, job: Job) -> Bool {
   @cutoff is some(cutoff) and job.due <= cutoff and job.contends(@stages)
 }
 
-// The job is waiting, and would fit if every stage were empty.
+// The job is waiting, isn't paused, and would fit if every stage were empty.
 spec fn Job.contends(self, stages: Map<Text, Stage>) -> Bool {
   opaque
-  not @is_released and every name, stage in stages { @contribution(name) <= stage.limit }
+  @is_ready() and every name, stage in stages { @contribution(name) <= stage.limit }
 }
 
 // The first entry is that of the most urgent job that contends, if any job does.

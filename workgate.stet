@@ -87,8 +87,9 @@ pub type Shop {
   // The work of all the jobs, with no discount. Keeping this in range keeps every load in range.
   booked: Int,
   cutoff: Moment?,
-  // The waiting jobs that are within every limit, among stale entries. The first is never stale, so
-  // it's the priority job if it's due by the cutoff. A shop with no cutoff keeps this empty.
+  // The waiting jobs that aren't paused and are within every limit, among stale entries. The first
+  // is never stale, so it's the priority job if it's due by the cutoff. A shop with no cutoff keeps
+  // this empty.
   contenders: Ranking,
 }
   claim every _, job in @jobs {
@@ -272,12 +273,16 @@ pub fn Shop.cutoff(self) -> Moment? {
 }
 
 // The most urgent waiting job that's due at or before the cutoff, or none if there's no such job.
-// That leaves out a job that's larger than a stage's whole limit, since it could never fit.
+// That leaves out a job that's paused or is larger than a stage's whole limit, since it couldn't
+// use the room that it reserved.
 pub fn Shop.priority_job(self) -> Text? {
   claim if result is some(id) { @is_priority(id) }
   claim every id: Text {
     if @is_priority(id) { result == id }
   }
+
+  // Nobody is kept waiting for a job that's paused.
+  claim if result is some(id) { not @jobs[id].is_paused }
 
   cutoff = try @cutoff
   first = try @contenders.first()
@@ -286,10 +291,10 @@ pub fn Shop.priority_job(self) -> Text? {
 
 fn rank_pool(jobs: Map<Text, Job>) -> Ranking {
   claim every id, job in jobs {
-    job.is_released or result.has(Entry { rank: job.rank(), id })
+    not job.is_ready() or result.has(Entry { rank: job.rank(), id })
   }
 
-  Ranking.of(jobs.filter_map((id, job) => if job.is_released {
+  Ranking.of(jobs.filter_map((id, job) => if job.is_released or job.is_paused {
     none
   } else {
     Entry { rank: job.rank(), id }
@@ -319,7 +324,7 @@ fn tidy(edit contenders: Ranking, jobs: Map<Text, Job>, stages: Map<Text, Stage>
   }
 }
 
-// The entry's job has left the pool, has a new due date, or is larger than a limit.
+// The entry's job has left the pool, is paused, has a new due date, or is larger than a limit.
 fn is_stale(entry: Entry, jobs: Map<Text, Job>, stages: Map<Text, Stage>) -> Bool {
   proved require every _, job in jobs {
     every name, _ in job.route.shares { stages.has(name) }
@@ -329,6 +334,7 @@ fn is_stale(entry: Entry, jobs: Map<Text, Job>, stages: Map<Text, Stage>) -> Boo
 
   job = jobs.get(entry.id) else return true
   job.is_released
+    or job.is_paused
     or job.rank() != entry.rank
     or job.route.shares.any((name, share) => share > stages[name].limit)
 }
@@ -404,7 +410,8 @@ pub fn Shop.set_due(edit self, id: Str, due: Moment) fails Refusal {
   tidy(edit @contenders, @jobs, @stages)
 }
 
-// Keeps a waiting job from being released until it's resumed. It keeps its place in the pool.
+// Keeps a waiting job from being released until it's resumed. It keeps its place in the pool,
+// but can't be the priority job, so it reserves no room.
 pub fn Shop.pause(edit self, id: Str) fails Refusal {
   claim succeeds == ((old @jobs).get(id) is some(job) and not job.is_released)
   claim if succeeds { @differs_only_by_pause(old self, id, true) }
@@ -427,7 +434,10 @@ pub fn Shop.resume(edit self, id: Str) fails Refusal {
 fn Shop.set_paused(edit self, id: Str, is_paused: Bool) fails Refusal {
   edit job = @jobs.get(id) else fail :unknown_job(id)
   if job.is_released { fail :already_released(id) }
+  if job.is_paused == is_paused { return }
   job.is_paused = is_paused
+  if @cutoff is not none and not is_paused { @contenders.add(Entry { rank: job.rank(), id }) }
+  tidy(edit @contenders, @jobs, @stages)
 }
 
 // Takes a job out of the shop. If it has been released, that frees the room that it still takes.

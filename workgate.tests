@@ -20,4 +20,10 @@ test "stale entries don't pile up behind a priority job that stays" {
     shop.cancel("passing")
     expect shop.priority_job() == "first" and shop.contenders.size() <= 4
   }
+
+  for _ in 0..100 {
+    shop.pause("second")
+    shop.resume("second")
+    expect shop.priority_job() == "first" and shop.contenders.size() <= 4
+  }
 }

@@ -1,5 +1,5 @@
 // A paused job keeps its place in the pool, and isn't released until it's resumed.
-import workgate { Bottleneck, Shop }
+import workgate { Bottleneck, Reservation, Shop }
 import ./helpers { day, review, send_out, steps, unfed_shop }
 
 // A shop whose only stage is saw, with these jobs in its pool, due a day apart.
@@ -75,4 +75,39 @@ test "a released or unknown job can't be paused or resumed" {
   expect shop.pause("Z") fails :unknown_job("Z")
   expect shop.resume("Z") fails :unknown_job("Z")
   expect shop.job("A") == :at("saw") and shop.stage("saw")?.load == 1h
+}
+
+test "an overdue job that's paused reserves nothing, so it can't stall an empty shop" {
+  var shop = saw_shop([("P", 7h), ("B", 6h)])
+  is_cutoff_first = each(true, false)
+  if is_cutoff_first { shop.set_cutoff(day(1)) }
+  shop.pause("P")
+  shop.set_cutoff(day(1))
+  expect shop.priority_job() is none and shop.stage("saw")?.reserved == 0h
+  expect shop.job("B") == :fits
+  expect review(edit shop) == ["B"]
+}
+
+test "the next overdue job has priority until the paused one is resumed" {
+  var shop = saw_shop([("P", 7h), ("Q", 6h), ("B", 4h)])
+  shop.set_cutoff(day(2))
+  shop.pause("P")
+  expect shop.priority_job() == "Q" and shop.stage("saw")?.reserved == 6h
+  expect shop.job("B") == :fits
+  shop.resume("P")
+  expect shop.priority_job() == "P" and shop.stage("saw")?.reserved == 7h
+  expect shop.job("B") == :gives_way(Reservation { job: "P", stage: "saw" })
+  shop.pause("B")
+  expect shop.job("B") == :paused
+}
+
+test "neither a new due date nor a higher limit gives a paused job priority" {
+  var shop = saw_shop([("Q", 1h), ("P", 11h)])
+  shop.set_cutoff(day(2))
+  shop.pause("P")
+  shop.set_limit("saw", 11h)
+  shop.set_due("P", day(0))
+  expect shop.priority_job() == "Q"
+  shop.resume("P")
+  expect shop.priority_job() == "P"
 }
