@@ -10,6 +10,7 @@ type Order {
   due: Int,
   steps: List<Step>,
   is_released: Bool = false,
+  is_paused: Bool = false,
   done: Int = 0,
   worked: Duration = 0s,
 }
@@ -53,6 +54,7 @@ fn Model.stages(self) -> Map<Text, StageStatus> {
 
 fn Order.status(self, stages: Map<Text, StageStatus>) -> JobStatus {
   if @is_released { return :at(@steps[@done].stage) }
+  if @is_paused { return :paused }
   var status = JobStatus.fits, worst = 0s
   for step in @steps {
     needed = @counts_for(step.stage)
@@ -82,7 +84,7 @@ fn Model.priority(self) -> Order? {
   cutoff = try @cutoff
   for order in @pool() {
     is_too_large = order.steps.any(step => order.counts_for(step.stage) > @limits[step.stage])
-    if order.due <= cutoff and not is_too_large { return order }
+    if order.due <= cutoff and not is_too_large and not order.is_paused { return order }
   }
 
   none
@@ -116,7 +118,7 @@ fn Model.next_release(self) -> Release? {
   giving_way = @giving_way()
   for kind in [ReleaseKind.ordinary, :early] {
     for order in @pool() {
-      if giving_way.has(order.id) { continue }
+      if order.is_paused or giving_way.has(order.id) { continue }
       first_stage = order.steps[0].stage
       may_go = match kind {
         :ordinary => order.status(stages) == :fits
@@ -223,6 +225,12 @@ fn Model.set_due(edit self, id: Str, due: Int) fails Refusal {
   @orders[index].due = due
 }
 
+fn Model.set_paused(edit self, id: Str, is_paused: Bool) fails Refusal {
+  index = @find(id)
+  if @orders[index].is_released { fail :already_released(id) }
+  @orders[index].is_paused = is_paused
+}
+
 fn Model.cancel(edit self, id: Str) fails Refusal { _ = @orders.remove(@find(id)) }
 
 // Amounts are a few units each, so that ties, exact fits and rounding are all common.
@@ -240,6 +248,8 @@ type Change =
   | finish_step(Station?, Offset?)
   | work_left(Station?, Small, Offset?)
   | set_due(Small)
+  | pause
+  | resume
   | cancel
 
 // A u8 picks one of the stages or jobs that are in the shop, so that most calls are good ones. A
@@ -289,6 +299,8 @@ fn change_both(edit shop: Shop, edit model: Model, id: Str, change: Change, unit
       )
     }
     :set_due(due) => agree(() => shop.set_due(id, day(due)), () => model.set_due(id, due))
+    :pause => agree(() => shop.pause(id), () => model.set_paused(id, true))
+    :resume => agree(() => shop.resume(id), () => model.set_paused(id, false))
     :cancel => agree(() => shop.cancel(id), () => model.cancel(id))
   }
 
@@ -464,4 +476,19 @@ test "they agree over many short runs in which jobs give way" {
   crowd = List.filled_by(12, _ => random_job(edit rng))
   events = List.filled_by(60, _ => random_event(edit rng))
   compare(opening + [:set_cutoff(6 + rng.below(8))] + crowd + events, [1us])
+}
+
+// The runs above that are seeded pause nothing. In these, about one event in three pauses or
+// resumes.
+test "they agree over many short runs in which jobs are paused and resumed" {
+  var rng = random.new(each(0..100))
+  cutoff: Small? = if rng.below(4) == 0 { none } else { 6 + rng.below(8) }
+  crowd = List.filled_by(12, _ => random_job(edit rng))
+  events = List.filled_by(90, _ => match rng.below(6) {
+    0 => Event.change(u8(rng.below(256)), :pause)
+    1 => Event.change(u8(rng.below(256)), :resume)
+    else => random_event(edit rng)
+  })
+
+  compare(opening + [:set_cutoff(cutoff)] + crowd + events, [1us])
 }

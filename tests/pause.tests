@@ -1,6 +1,7 @@
 // A paused job keeps its place in the pool, and isn't released until it's resumed.
+import random
 import workgate { Bottleneck, Reservation, Shop }
-import ./helpers { day, review, send_out, steps, unfed_shop }
+import ./helpers { day, metal_shop, review, send_out, steps, unfed_shop }
 
 // A shop whose only stage is saw, with these jobs in its pool, due a day apart.
 fn saw_shop(jobs: [(Str, Duration)]) -> Shop {
@@ -110,4 +111,26 @@ test "neither a new due date nor a higher limit gives a paused job priority" {
   expect shop.priority_job() == "Q"
   shop.resume("P")
   expect shop.priority_job() == "P"
+}
+
+test "paused jobs hold no other job up: the rest fare just as if those had been canceled" {
+  var rng = random.new(each(0..100)), shop = metal_shop()
+  shop.set_cutoff(day(rng.below(6)))
+  for number in 0..12 {
+    visits = List.filled_by(
+      1 + rng.below(3),
+      _ => (["saw", "weld", "paint"][rng.below(3)], (1 + rng.below(12)) * 1h),
+    )
+
+    shop.add_job("{number}", day(rng.below(6)), steps(visits))
+  }
+
+  var without = copy shop
+  for id in without.pool().filter(_ => rng.below(2) == 0) {
+    shop.pause(id)
+    without.cancel(id)
+  }
+
+  expect shop.review() == without.review() and shop.priority_job() == without.priority_job()
+  for id in without.pool() { expect shop.job(id) == without.job(id) }
 }
