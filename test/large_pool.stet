@@ -32,6 +32,22 @@ fn add_review_and_show(edit shop: Shop) {
   }
 }
 
+// Each of these calls replaces the priority job. The pool ends as it began.
+fn pause_then_resume(edit shop: Shop) {
+  pool = shop.pool()
+  for id in pool {
+    check(shop.priority_job() == id, "the priority job, as jobs are paused")
+    shop.pause(id)
+  }
+
+  check(shop.review().is_empty() and shop.pool() == pool, "a pool of paused jobs")
+  for id in reverse pool {
+    check(shop.job(id) == :paused, "a paused job")
+    shop.resume(id)
+    check(shop.priority_job() == id, "the priority job, as jobs are resumed")
+  }
+}
+
 // Each of these calls replaces the priority job.
 fn put_off_then_cancel(edit shop: Shop) {
   pool = shop.pool()
@@ -51,5 +67,6 @@ fn main() {
   shop.add_stage("saw", limit: 100_000h, feed_at: none)
   shop.set_cutoff(Moment.epoch() + 1000h)
   within_ten_seconds(() => add_review_and_show(edit shop))
+  within_ten_seconds(() => pause_then_resume(edit shop))
   within_ten_seconds(() => put_off_then_cancel(edit shop))
 }
