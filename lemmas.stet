@@ -323,3 +323,20 @@ proof fn leaves_work_out(shop: Shop, id: Str, name: Str) {
   prove jobs.has(shop.jobs[id])
   prove jobs.sum(job => job.route.work - job.load_on(name)) >= shop.jobs[id].route.work
 }
+
+// There's only one way to list some jobs in order of urgency, by induction on the lists.
+proof fn one_order(shop: Shop, ids: [Text], others: [Text]) {
+  require shop.is_in_order(ids) and shop.is_in_order(others)
+  require every id: Text { ids.has(id) == others.has(id) }
+  claim ids == others
+
+  if ids.size > 0 and others.size > 0 {
+    prove others.has(ids[0]) and ids.has(others[0])
+    prove ids[0] == others[0]
+    prove not ids[1..].has(ids[0]) and not others[1..].has(ids[0])
+    one_order(shop, ids[1..], others[1..])
+  } else {
+    prove if ids.size > 0 { others.has(ids[0]) }
+    prove if others.size > 0 { ids.has(others[0]) }
+  }
+}

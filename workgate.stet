@@ -415,6 +415,7 @@ pub fn Shop.set_due(edit self, id: Str, due: Moment) fails Refusal {
 pub fn Shop.pause(edit self, id: Str) fails Refusal {
   claim succeeds == ((old @jobs).get(id) is some(job) and not job.is_released)
   claim if succeeds { @differs_only_by_pause(old self, id, true) }
+  claim @pool() == (old self).pool() by { one_order(self, @pool(), (old self).pool()) }
   claim if fails { identical(self, old self) }
   claim if fails reason { @is_fault_of_pause(reason, id) }
 
@@ -425,6 +426,7 @@ pub fn Shop.pause(edit self, id: Str) fails Refusal {
 pub fn Shop.resume(edit self, id: Str) fails Refusal {
   claim succeeds == ((old @jobs).get(id) is some(job) and not job.is_released)
   claim if succeeds { @differs_only_by_pause(old self, id, false) }
+  claim @pool() == (old self).pool() by { one_order(self, @pool(), (old self).pool()) }
   claim if fails { identical(self, old self) }
   claim if fails reason { @is_fault_of_pause(reason, id) }
 
