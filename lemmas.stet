@@ -331,12 +331,9 @@ proof fn one_order(shop: Shop, ids: [Text], others: [Text]) {
   claim ids == others
 
   if ids.size > 0 and others.size > 0 {
+    // Each list has the other's first job, and neither of those can outrank the other.
     prove others.has(ids[0]) and ids.has(others[0])
     prove ids[0] == others[0]
-    prove not ids[1..].has(ids[0]) and not others[1..].has(ids[0])
     one_order(shop, ids[1..], others[1..])
-  } else {
-    prove if ids.size > 0 { others.has(ids[0]) }
-    prove if others.size > 0 { ids.has(others[0]) }
   }
 }

@@ -287,11 +287,7 @@ proof fn passed_over_for_good(start: Shop, releases: [Release], at: Int, id: Str
   prove every later in at..releases.size { releases[later].job != id } by {
     prove start.is_next_after(releases[..later], releases[later])
     prefix_adds_less(start, releases[..later], at)
-    prove releases[..later][..at] == earlier
   }
-
-  prove releases == earlier + releases[at..]
-  prove releases[at..].count(release => release.job == id) == 0
 }
 
 proof fn gives_way_at_the_end(
