@@ -51,9 +51,10 @@ This prints:
 | `review()` | Releases jobs, and returns them in order, each marked `ordinary` or `early`. |
 | `finish_step(id, stage, step = none)` | Frees the step's room, and returns the next stage. After its last step, a job is forgotten. |
 | `report_work_left(id, stage, left, step = none)` | Says how much of the current step is left. That changes the queue, and not the load. |
-| `job(id)` | Says that a job `fits`, is `blocked` by a bottleneck, `gives_way` to the priority job, or is `at` a stage. |
+| `job(id)` | Says that a job `fits`, is `blocked` by a bottleneck, `gives_way` to the priority job, is `paused`, or is `at` a stage. |
 | `stage(name)` | Returns a stage's limit, feed mark (`feed_at`), load, queue and `reserved` room. |
-| `pool()` | Lists the waiting jobs, most urgent first. |
+| `pool()` | Lists the waiting jobs, paused or not, most urgent first. |
+| `pause(id)`, `resume(id)` | Keep a waiting job from being released, and make it like any other again. Neither releases a job or changes a load. |
 | `set_cutoff(cutoff)`, `cutoff()` | Set the cutoff to a moment or none, and read it back. It starts as none. A change releases no job, and calls none back. |
 | `priority_job()` | Returns the id of the job that reserves room, or none. |
 | `set_limit(name, limit)`, `set_feed_at(name, feed_at)`, `set_due(id, due)`, `cancel(id)` | Change the plan. A new limit or mark calls no job back. |
@@ -73,6 +74,18 @@ step that it's on. Without a number, a report that's repeated or late is taken t
 current visit to the stage, and can finish work that hasn't been done. A number can't protect a new job
 that reuses an old one's id, so don't reuse an id while reports about it may still arrive.
 
+**Pause a job that can't be started yet,** as when its material hasn't come, and resume it when it can.
+
+    shop.pause("rail")
+    shop.resume("rail")
+
+Reviews pass over a paused job, and its status is `paused` whether or not it has room. It keeps its
+place in the pool, and can be canceled, or given a new due date, which leaves it paused. It reserves no
+room, even if it's overdue, so once it's resumed it may have to wait for room that others have taken.
+Pauses aren't counted, so one resume is always enough, and resuming a waiting job that isn't paused
+changes nothing. Both calls refuse a job that has left the pool: with `already_released` while it's in
+the shop, and with `unknown_job` after that.
+
 **To close a stage,** as when its machine breaks down, give it a limit of 0 and a mark of none. No job
 that visits it is then released, though those that are out already carry on. A limit of 0 isn't enough,
 since the stage would still be fed with jobs that start there.
@@ -90,13 +103,13 @@ To open it again, put both back. `stage(name)` tells you what they are before yo
   release until that step is finished. Above, each job counts for 2 hours at saw and 3 at weld. Each
   contribution is rounded up to a microsecond, so seven sevenths of an hour don't quite fit in one.
 - **Ordinary releases.** A review goes through the pool by due date, and then by arrival. It releases
-  each job that keeps all of its stages within their limits and doesn't give way, and passes over the
-  others.
+  each job that keeps all of its stages within their limits, isn't paused and doesn't give way, and
+  passes over the others.
 - **Early releases.** A stage's *queue* is the work that's standing at it now, with no discount. If
   that's still `feed_at` or less after the ordinary releases, the stage is *idle*, and gets the most
-  urgent jobs that start there, aren't held back and don't give way, until it isn't idle or there are
-  none. Use `feed_at: 30m` to feed it half an hour before it runs dry, or `feed_at: none` for a stage
-  that may stand idle.
+  urgent jobs that start there, aren't paused or held back and don't give way, until it isn't idle or
+  there are none. Use `feed_at: 30m` to feed it half an hour before it runs dry, or `feed_at: none` for
+  a stage that may stand idle.
 - **Held back.** A stage is *full* when its load is at or over its limit, so a limit of 0 is always
   full. A job is *held back* while any step after its first is at a full stage, even a later visit to
   its own first stage. The first step never holds it back. That's judged just before each release, so
@@ -104,15 +117,15 @@ To open it again, put both back. `stage(name)` tells you what they are before yo
 - **Bottleneck.** A blocked job names the stage that it would take furthest over its limit. That
   needn't be the full stage that holds it back.
 - **The priority job** is the most urgent waiting job that's due at or before the cutoff, leaving out
-  any whose contribution at some stage is more than that stage's whole limit. It *reserves* its
-  contribution at each stage on its route. That isn't load, so it changes no bottleneck and makes no
-  stage full. The job leaves by the rules above, and the next one takes over at once, even within a
-  review.
+  any that's paused, or whose contribution at some stage is more than that stage's whole limit. It
+  *reserves* its contribution at each stage on its route. That isn't load, so it changes no bottleneck
+  and makes no stage full. The job leaves by the rules above, and the next one takes over at once, even
+  within a review.
 - **Giving way.** A less urgent job *gives way* if, at a stage that both jobs visit, the load, the
   reserved room and its own contribution add up to more than the limit. It isn't released, ordinary or
   early, even if that leaves a stage idle. If it has room, its status is `gives_way`, with a
   `Reservation` that names the priority `job` and the first such `stage` on its own route. If it lacks
-  room, it's `blocked`.
+  room, it's `blocked`. A paused job is reported as neither.
 
 The jobs in a shop can add up to as much work as a Duration holds, which is about 36,000 years. A
 review looks at every job. In [bench/main.stet](bench/main.stet), with five steps a job, reviewing a
@@ -132,25 +145,29 @@ These hold for every shop, after any series of calls.
   limit and feed mark are what you set: only `set_limit` changes a limit, and only `set_feed_at` a
   mark. Neither changes any other setting, load or job.
 - **Early releases.** Every other release is marked `early`. It's made while the job's first stage is
-  idle and any job that fits gives way, so a job that fits is never marked early. When the review ends,
-  each early job has a stage on its route that's over its limit.
+  idle and any job that fits is paused or gives way, so a job that fits is never marked early. When the
+  review ends, each early job has a stage on its route that's over its limit.
 - **Full stages.** No release, ordinary or early, is of a job that has a step after its first at a stage
   that's full at that moment. So if a review adds to a stage's load, and releases no job that starts
   there, the load would still be under the limit without one of the jobs that it released.
 - **Closed stages.** While a stage's limit is 0 and its mark is none, no job that visits it is released.
+- **Pauses.** No job is released while it's paused, and a paused job is never the priority job. A job is
+  reported as `paused` from `pause` until `resume`, and at no other time, so a new job isn't paused.
+  Neither call changes anything else about the job, such as its due date, nor any other job or any load,
+  and `pool()` returns the same list as before.
 - **The priority job.** `priority_job()` names just the job that's described above. Only `set_cutoff`
   changes the cutoff, and it changes no job, load, queue, limit or mark.
 - **Reserved room.** No release of a less urgent job, ordinary or early, leaves the priority job of that
   moment short of room at a stage that both visit.
 - **No stalling.** If there's a priority job and no released job is unfinished, a review releases it
   first, as an ordinary release.
-- **Urgency.** Of the jobs that don't give way at that moment, each ordinary release is of the most
-  urgent that fits, and each early one is of the most urgent that starts at an idle stage and isn't held
-  back. No two jobs are equally urgent, and a job keeps its place in the order of arrival. `pool()`
-  lists just the waiting jobs, most urgent first.
+- **Urgency.** Of the jobs that aren't paused and don't give way at that moment, each ordinary release
+  is of the most urgent that fits, and each early one is of the most urgent that starts at an idle stage
+  and isn't held back. No two jobs are equally urgent, and a job keeps its place in the order of
+  arrival. `pool()` lists just the waiting jobs, most urgent first.
 - **Reviews.** A review leaves no job in the pool that fits, or that starts at an idle stage and isn't
-  held back, unless that job gives way. It returns exactly the jobs that left the pool, once each, in
-  their turn.
+  held back, unless that job is paused or gives way. It returns exactly the jobs that left the pool,
+  once each, in their turn.
 - **Loads.** Each stage's load is the sum of the contributions of the released jobs that haven't
   finished there, and its queue is the work left of the steps that they're on there. `stage(name)`
   reports those, the stage's limit and mark, and the priority job's contribution there, or 0 if there's
@@ -164,10 +181,10 @@ These hold for every shop, after any series of calls.
   job that's at that stage, and on that step if a number is given. A refused call changes nothing. Its
   `Refusal` gives a reason that's true, with the right stage, job, step or amount.
 - **Capacity.** The most work that a shop can hold is exactly the longest Duration.
-- **Bottlenecks.** A waiting job is reported as blocked exactly when it doesn't fit. Its bottleneck
-  lacks just the room that's reported, and no stage on its route lacks more.
-- **Giving way.** A waiting job that has room is reported as giving way exactly when it does, with the
-  priority job and the first such stage on its route.
+- **Bottlenecks.** A waiting job that isn't paused is reported as blocked exactly when it doesn't fit.
+  Its bottleneck lacks just the room that's reported, and no stage on its route lacks more.
+- **Giving way.** A waiting job that has room and isn't paused is reported as giving way exactly when it
+  does, with the priority job and the first such stage on its route.
 - **No panics.** No call panics, overflows or runs for ever.
 
 The claims are in [workgate.stet](workgate.stet), [route.stet](route.stet), [ranking.stet](ranking.stet)
@@ -185,7 +202,8 @@ and [proved.stet](proved.stet), and are written in the terms of [terms.stet](ter
   And one early job can take any stage on its route over its limit by as much as it needs there.
 - They don't say that every job is released in the end. Smaller jobs can keep overtaking one that isn't
   the priority job, or keep a later stage on its route full. And a more urgent job that's larger than a
-  limit can go early, and take the room that the priority job has reserved.
+  limit can go early, and take the room that the priority job has reserved. A job that's never resumed
+  waits for ever.
 - The demo and the benchmark aren't proved.
 
 ### What's only tested
@@ -193,7 +211,7 @@ and [proved.stet](proved.stet), and are written in the terms of [terms.stet](ter
 - Which of two equal bottlenecks is named.
 - That `feed_at` is 0 if you leave it out of `add_stage`, and `step` is none if you leave it out.
 - That a pool of 100,001 overdue jobs is added, reviewed and shown job by job in under 10 seconds. It
-  takes about 0.2 s.
+  takes about 0.2 s. Pausing and resuming each of the 50,001 that are left has the same time limit.
 
 [tests/model.tests](tests/model.tests) compares every call with a plain model, on amounts from a
 microsecond to the most that a shop can hold. No rule is left to a check at run time.
