@@ -139,41 +139,42 @@ Setting one where there was none does, and so does raising a limit while there i
 took under 1 ms for 10,000 jobs, and about 70 ms for a million.
 
 ## What's proved
-These hold for every shop, after any series of calls.
+These hold for every shop, after any series of calls. Here a job *fits* if releasing it would keep every
+stage on its route within its limit. A job that's left *unchanged* keeps its due date, route and progress,
+and isn't paused, resumed or released. Its status may still change, since that depends on the loads, the
+limits and the priority job.
 
-- **Limits.** An ordinary release never pushes a stage over its limit, or further over it. A stage's
-  limit and feed mark are what you set: only `set_limit` changes a limit, and only `set_feed_at` a
-  mark. Neither changes any other setting, load or job.
-- **Early releases.** Every other release is marked `early`. It's made while the job's first stage is
-  idle and any job that fits is paused or gives way, so a job that fits is never marked early. When the
+- **Limits.** An ordinary release never pushes a stage over its limit, or further over it. Only
+  `set_limit` changes a stage's limit, and only `set_feed_at` its mark. Both leave every other setting,
+  load and job unchanged.
+- **Early releases.** A job that doesn't fit is released only while its first stage is idle, and only
+  when no ordinary release can be made. It's marked `early`, and a job that fits never is. When the
   review ends, each early job has a stage on its route that's over its limit.
-- **Full stages.** No release, ordinary or early, is of a job that has a step after its first at a stage
-  that's full at that moment. So if a review adds to a stage's load, and releases no job that starts
-  there, the load would still be under the limit without one of the jobs that it released.
+- **Full stages.** No job is released while any step after its first is at a full stage. So a review
+  overfills a stage by less than one job's contribution, unless it releases a job that starts there.
 - **Closed stages.** While a stage's limit is 0 and its mark is none, no job that visits it is released.
 - **Pauses.** No job is released while it's paused, and a paused job is never the priority job. A job is
-  reported as `paused` from `pause` until `resume`, and at no other time, so a new job isn't paused.
-  Neither call changes anything else about the job, such as its due date, nor any other job or any load,
-  and `pool()` returns the same list as before.
+  reported as `paused` from `pause` until `resume` or `cancel`, and at no other time. Apart from that
+  one job's pause, `pause` and `resume` leave every job and load unchanged, and `pool()` returns the
+  same list as before. They can change which job has priority.
 - **The priority job.** `priority_job()` names just the job that's described above. Only `set_cutoff`
-  changes the cutoff, and it changes no job, load, queue, limit or mark.
+  changes the cutoff, and it leaves every job, load, queue, limit and mark unchanged.
 - **Reserved room.** No release of a less urgent job, ordinary or early, leaves the priority job of that
   moment short of room at a stage that both visit.
-- **No stalling.** If there's a priority job and no released job is unfinished, a review releases it
-  first, as an ordinary release.
-- **Urgency.** Of the jobs that aren't paused and don't give way at that moment, each ordinary release
-  is of the most urgent that fits, and each early one is of the most urgent that starts at an idle stage
-  and isn't held back. No two jobs are equally urgent, and a job keeps its place in the order of
-  arrival. `pool()` lists just the waiting jobs, most urgent first.
+- **Reserving in an empty shop.** If there's a priority job and no released job is still in the shop, a
+  review releases the priority job first, as an ordinary release.
+- **Urgency.** Each ordinary release takes the most urgent job that fits. Each early one takes the most
+  urgent that starts at an idle stage and isn't held back. Both pass over jobs that are paused or give
+  way. Of two jobs that are due together, the one that was added first is always the more urgent.
+  `pool()` lists just the waiting jobs, most urgent first.
 - **Reviews.** A review leaves no job in the pool that fits, or that starts at an idle stage and isn't
   held back, unless that job is paused or gives way. It returns exactly the jobs that left the pool,
-  once each, in their turn.
+  once each, in the order that they left.
 - **Loads.** Each stage's load is the sum of the contributions of the released jobs that haven't
-  finished there, and its queue is the work left of the steps that they're on there. `stage(name)`
-  reports those, the stage's limit and mark, and the priority job's contribution there, or 0 if there's
-  no such job. Reserved room is never counted in a load.
+  finished there, so it never includes reserved room. Its queue is the work that's left of the steps
+  that jobs are on there now. `stage(name)` reports the true load, queue, limit, mark and reserved room.
 - **Jobs.** Only a review releases a job, and none goes back to the pool. A job leaves the shop only by
-  its last step or by `cancel`. Calls about one job leave all the other jobs as they were.
+  its last step or by `cancel`. Calls about one job leave all the other jobs unchanged.
 - **Reports.** A report that gives a step's number is accepted only while the job is on that step, and
   changes that step or nothing. Once it has finished the step, a repeat of it is refused.
 - **Refusals.** Each call succeeds exactly when its arguments are valid and, for `add_job`, the shop
@@ -200,10 +201,13 @@ and [proved.stet](proved.stet), and are written in the terms of [terms.stet](ter
   report is about whichever job has that id now.
 - They set no limit on the load from jobs that start at a stage, which is fed for as long as it's idle.
   And one early job can take any stage on its route over its limit by as much as it needs there.
-- They don't say that every job is released in the end. Smaller jobs can keep overtaking one that isn't
-  the priority job, or keep a later stage on its route full. And a more urgent job that's larger than a
-  limit can go early, and take the room that the priority job has reserved. A job that's never resumed
-  waits for ever.
+- They don't say that every job is released in the end, or that the shop never stands idle.
+  - A job that's larger than a limit can only go early. If its first stage's mark is none, it isn't
+    released even when the shop is empty.
+  - Smaller jobs can keep overtaking one that isn't the priority job, even if it's overdue, or keep a
+    later stage on its route full.
+  - A more urgent job that's larger than a limit can go early, and take the priority job's reserved room.
+  - A job that's never resumed waits for ever.
 - The demo and the benchmark aren't proved.
 
 ### What's only tested
