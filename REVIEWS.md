@@ -57,3 +57,64 @@ Limits are 10h and marks are 0, unless others are given.
 7. **Should a closed stage be named as the bottleneck?** Weld is closed, and saw's load is 9h. A job of
    saw 5h and then weld 2h names saw, though emptying saw doesn't release it.
 8. **Should a limit of 0 close a stage by itself?** With the default mark, a job of 8h is released to it.
+
+## 2027-01-08, a second review, at 7c01d27
+This looked at how a shop behaves over months, and at what happens around it: restarts, breakdowns and
+several callers. I found one bug, and no broken release rule, lost job or panic.
+
+### Bug: with a cutoff, a shop that falls behind once can fall further behind for ever
+**Input.** Add saw and weld, with limits of 10h and the default marks. Every 24 hours from hour 0, add these
+jobs in this order, each due 48h later: (weld 5h, saw 9h), (weld 6h) and (saw 10h, weld 9h). That's 19h a day
+at saw and 20h at weld, and no job is larger than a limit. Each stage works around the clock on one step at
+a time, in the order that they reach it, except that no work is done in the first 72 hours. Each hour, report
+the finished steps, add any new jobs, set the cutoff to the present as README.md advises, and review. Stop
+adding jobs after 365 days, and let the rest finish.
+
+**The right answer** is that the shop catches up, as it does with no cutoff. README.md gives the cutoff's
+price as "the longest waits shrink, but more jobs may be a little late".
+
+**What it did.** It settled at 33 hours for each day's jobs, so the pool kept growing.
+
+| | No cutoff | With the cutoff |
+|-|-|-|
+| Longest wait in the pool | 77h | 3,349h |
+| Late jobs, of 1,095 | 30, all in the first 16 days | all of them |
+| The latest job | 44h late | 3,320h late |
+| Jobs in the pool after a year | 0 | 303 |
+| The same, in a run of two years | 0 | 602 |
+
+Reporting the work left each hour changed nothing. This shop did catch up after a stop of 48h, or with limits
+of 11h. But a search of 40,000 random mixes of three or four daily jobs found 191 that had caught up within 50
+days with no cutoff, and with one still had ten or more jobs waiting after 60. The releases follow the rules
+for reserved room, so the owner has to choose between changing those and changing README.md's promise.
+
+### What else I tried
+- A simulated shop of six stages, with about 25,000 random jobs over two years, 90% to 97% busy. There the
+  cutoff always cut the longest wait, but made up to three times as many jobs late.
+- 1.2 million random calls, each made on two shops that should agree. One had its amounts multiplied by 7 and
+  its dates shifted across 1970. It was also copied and rolled back, and either had its cutoff cleared and set
+  again, or held a second, unrelated shop. All agreed.
+- Equal bottlenecks at up to 300 stages, and eight tasks that share a shop and send each report twice. Both
+  were right. `stet release --scripts` passes.
+- Times and memory for eight million jobs passing through a pool of 1,000, a shop emptied of a million jobs,
+  long and similar ids, patterned due dates, and 1,000 stages. None took more than a few seconds, memory didn't
+  build up, and a job takes about 1 KB, as README.md says.
+
+### For the owner to decide
+These follow the eight above. I ran each. Limits are 10h and marks are 0, unless others are given.
+
+9. **Should a shop be able to survive a restart?** It has no saved form, and no call enters a job as already
+   released. A and B (saw 1h, weld 10h) are both at weld, and the more urgent C (weld 10h) waits. Add all three
+   to a new shop, and a review releases C as ordinary, though weld is really full. A's report from weld is
+   refused. Adding only the remaining steps of A and B leaves B in the pool, and renumbers A's step.
+10. **Should README.md close a stage by its mark first?** It sets the limit first, and also says to review after
+    each change. Saw is full, P (saw 1h, weld 10h) has priority, and B (weld 8h) gives way. A review between the
+    two calls that close weld releases B to the broken machine. In the other order, nothing is released.
+11. **Should a job that's stuck at a closed stage keep its room elsewhere?** Release A (weld 1h, paint 20h), and
+    close weld. The overdue B (saw 1h, paint 1h) isn't released, though no work stands at either of its stages.
+    A can't be paused, and no call lists the released jobs, to show which one takes the room.
+12. **Should reports be safe out of order?** Numbers don't make them so. If A (saw 1h, weld 20h) reports step 2
+    and then step 1, the first is refused, and weld stays full until it's sent again. And with a mark of 30m, a
+    late report of 6h left is accepted after one of 10m, so the stage isn't fed.
+13. **Should README.md warn that a queue can be many times its limit?** Ten jobs each have nine steps of saw 1m,
+    and then weld 10h. All go as ordinary releases, and 100h of work then stands at weld.
