@@ -335,6 +335,11 @@ spec fn Shop.spares_priority(self, earlier: [Release], release: Release) -> Bool
   }
 }
 
+// The job is overdue and waits, though its first stage is idle, and it isn't paused or held back.
+spec fn Shop.leaves_idle_for(self, job: Job) -> Bool {
+  @cutoff is some(cutoff) and job.due <= cutoff and @allows(:early, job)
+}
+
 spec fn Shop.has_none_out(self) -> Bool {
   every _, job in @jobs { not job.is_released }
 }

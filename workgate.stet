@@ -497,6 +497,9 @@ pub fn Shop.review(edit self) -> List<Release> {
     priority_goes_first(old self, result, self, id)
   }
 
+  // No stage is left idle while an overdue job that could feed it is waiting.
+  claim every _, job in @jobs { not @leaves_idle_for(job) }
+
   // No job is released that visits a closed stage.
   claim every release in result { (old self).avoids_closed_stages(release) } by {
     closed_stays_closed(old self, release)
