@@ -1,22 +1,18 @@
 # Notes
 
 ## Open questions about the spec
-- **Should a paused job that's overdue reserve room?** The ticket on pausing doesn't mention the cutoff.
-  For now it doesn't: a paused job is never the priority job, and the next one takes over. If it kept its
-  priority, others would give way to a job that can't be released, even in an empty shop, which rule 14
-  forbids. The price is that, once it's resumed, it may have to wait for room that others took meanwhile.
-
-The owner's answers to the earlier questions are among the rules below.
+None. The owner's answers to the earlier questions are among the rules below.
 
 ## Rules that must always hold
 A stage is *full* when its load is at or over its limit. A job is *held back* while any step after its
 first is at a full stage, even a later visit to its own first stage.
 
-The *priority job* is the most urgent waiting job that's due at or before the cutoff, leaving out any
-that's paused, or whose contribution at some stage is more than that stage's whole limit. It *reserves*
-its contribution at each stage. A less urgent job *gives way* if, at a stage that both visit, the load,
-the reserved room and its own contribution add up to more than the limit. With no cutoff, there's no
-priority job.
+A job is *overdue* if it's due at or before the cutoff. The *priority job* is the most urgent waiting job
+that's overdue, leaving out any that's paused, or whose contribution at some stage is more than that
+stage's whole limit. It *reserves* its contribution at each stage. A less urgent job *gives way* if, at a
+stage that both visit, the load, the reserved room and its own contribution add up to more than the
+limit. But an overdue job doesn't give way while its first stage is idle. With no cutoff, no job is
+overdue, and there's no priority job.
 
 1. An ordinary release never pushes any stage over its limit.
 2. A job that doesn't fit is released only when its first stage is idle, and is then marked as early.
@@ -38,7 +34,8 @@ priority job.
 11. A report that gives a step's number changes that step or nothing.
 12. While a stage's limit is 0 and its mark is none, no job that visits it is released.
 13. No release of a less urgent job, ordinary or early, leaves the priority job short of room at a
-    stage that both visit. That's judged just before each release, with the priority job of that moment.
+    stage that both visit, unless that job was overdue and its first stage idle. That's judged just
+    before each release, with the priority job of that moment.
 14. Reserving never stalls the shop: if there's a priority job and no released job is unfinished, a
     review releases it.
 15. Changing the cutoff releases no job and calls none back.
@@ -46,6 +43,8 @@ priority job.
     isn't paused.
 17. Pausing and resuming never change a job's due date, or its place in the pool's order. Neither
     releases a job or changes a load.
+18. A review leaves no stage idle while an overdue job that starts there is waiting, unless that job is
+    paused or held back.
 
 ## Other rules
 - Stage names and job ids are any text, compared exactly.
@@ -72,5 +71,6 @@ priority job.
 - **An idle stage takes a job that fits first.** A more urgent one that doesn't fit goes early only if
   the stage is still idle after that, so a trickle of small jobs can keep it waiting for ever, unless
   they give way to it.
+- **A paused job is never the priority job,** and reserves nothing, even if it's overdue.
 - **The bottleneck is the stage that lacks the most room** now, even if the job is larger than another
   stage's whole limit.

@@ -64,9 +64,13 @@ Only `review` releases jobs, so call it after each change, or on a timer. A bad 
 
 **Set the cutoff to the present time before each review,** as above. The most urgent overdue job then
 reserves the room that it needs, and less urgent jobs leave that free. With no cutoff, smaller jobs take
-each bit of room as it comes free, and can overtake a large one for ever. There's a price: the longest
-waits shrink, but more jobs may be a little late, since room stands unused while it's reserved. And a
-job that's larger than a limit reserves nothing, so it can still wait for ever.
+each bit of room as it comes free, and can overtake a large one for ever. A cutoff usually shortens the
+longest waits, but it has a price, and limits:
+- More jobs may be late, since room stands unused while it's reserved.
+- Other overdue jobs can overtake the priority job, to feed an idle stage.
+- A cutoff can still keep a shop from catching up, above all where marks are none. If overdue jobs keep
+  piling up, clear it with `set_cutoff(none)` until they're gone.
+- A job that's larger than a limit reserves nothing, so it can still wait for ever.
 
 **Give the step's number in each report.** `step` counts from 1 along the route. If the job is at that
 stage but on another step, the report is refused with `job_is_on_step`, which holds the number of the
@@ -116,16 +120,20 @@ To open it again, put both back. `stage(name)` tells you what they are before yo
   one early release may still take a stage from under its limit to over it.
 - **Bottleneck.** A blocked job names the stage that it would take furthest over its limit. That
   needn't be the full stage that holds it back.
-- **The priority job** is the most urgent waiting job that's due at or before the cutoff, leaving out
-  any that's paused, or whose contribution at some stage is more than that stage's whole limit. It
-  *reserves* its contribution at each stage on its route. That isn't load, so it changes no bottleneck
-  and makes no stage full. The job leaves by the rules above, and the next one takes over at once, even
-  within a review.
+- **Overdue.** A job is *overdue* if it's due at or before the cutoff. With no cutoff, none is.
+- **The priority job** is the most urgent waiting job that's overdue, leaving out any that's paused, or
+  whose contribution at some stage is more than that stage's whole limit. It *reserves* its contribution
+  at each stage on its route. That isn't load, so it changes no bottleneck and makes no stage full. The
+  job leaves by the rules above, and the next one takes over at once, even within a review.
 - **Giving way.** A less urgent job *gives way* if, at a stage that both jobs visit, the load, the
   reserved room and its own contribution add up to more than the limit. It isn't released, ordinary or
   early, even if that leaves a stage idle. If it has room, its status is `gives_way`, with a
   `Reservation` that names the priority `job` and the first such `stage` on its own route. If it lacks
   room, it's `blocked`. A paused job is reported as neither.
+- **Overtaking.** The one exception is that an overdue job doesn't give way while its first stage is
+  idle, which a stage whose mark is none never is. That's judged just before each release. Such a job
+  leaves as if no room were reserved: ordinary if it fits, and otherwise early unless it's held back. If
+  it has room, its status is `fits`.
 
 The jobs in a shop can add up to as much work as a Duration holds, which is about 36,000 years. A
 review looks at every job. In [bench/main.stet](bench/main.stet), with five steps a job, reviewing a
@@ -160,7 +168,9 @@ limits and the priority job.
 - **The priority job.** `priority_job()` names just the job that's described above. Only `set_cutoff`
   changes the cutoff, and it leaves every job, load, queue, limit and mark unchanged.
 - **Reserved room.** No release of a less urgent job, ordinary or early, leaves the priority job of that
-  moment short of room at a stage that both visit.
+  moment short of room at a stage that both visit, unless that job was overdue and its first stage idle.
+- **Idle stages.** A review leaves no stage idle while an overdue job that starts there is waiting,
+  unless that job is paused or held back.
 - **Reserving in an empty shop.** If there's a priority job and no released job is still in the shop, a
   review releases the priority job first, as an ordinary release.
 - **Urgency.** Each ordinary release takes the most urgent job that fits. Each early one takes the most
@@ -201,18 +211,21 @@ and [proved.stet](proved.stet), and are written in the terms of [terms.stet](ter
   report is about whichever job has that id now.
 - They set no limit on the load from jobs that start at a stage, which is fed for as long as it's idle.
   And one early job can take any stage on its route over its limit by as much as it needs there.
-- They don't say that every job is released in the end, or that the shop never stands idle.
+- They don't say that every job is released in the end, that the shop never stands idle, or that it
+  catches up once it has fallen behind.
   - A job that's larger than a limit can only go early. If its first stage's mark is none, it isn't
     released even when the shop is empty.
   - Smaller jobs can keep overtaking one that isn't the priority job, even if it's overdue, or keep a
     later stage on its route full.
   - A more urgent job that's larger than a limit can go early, and take the priority job's reserved room.
+  - Overdue jobs that feed idle stages can keep taking that room too.
   - A job that's never resumed waits for ever.
 - The demo and the benchmark aren't proved.
 
 ### What's only tested
 - Which `Refusal` a call gets when it has several faults, and the text of each.
 - Which of two equal bottlenecks is named.
+- That one shop, which is about 80% busy, catches up after a stop of three days, with or without a cutoff.
 - That `feed_at` is 0 if you leave it out of `add_stage`, and `step` is none if you leave it out.
 - That a pool of 100,001 overdue jobs is added, reviewed and shown job by job in under 10 seconds. It
   takes about 0.2 s. Pausing and resuming each of the 50,001 that are left has the same time limit.

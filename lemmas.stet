@@ -99,16 +99,16 @@ proof fn nobody_jumps(start: Shop, releases: [Release], end: Shop, release: Rele
   require start.leads_to(releases, end) and releases.has(release)
   claim end.jobs.has(release.job)
   claim every _, waiting in end.jobs {
-    not end.jumps_ahead(end.jobs[release.job], waiting, release.kind)
+    not end.jumps_ahead(start, end.jobs[release.job], waiting, release.kind)
   }
 
   prove start.is_in_turn(releases) and end.follows(start, releases)
 
   if releases.find(release) is some(at) {
     prove every id, waiting in end.jobs {
-      not end.jumps_ahead(end.jobs[release.job], waiting, release.kind)
+      not end.jumps_ahead(start, end.jobs[release.job], waiting, release.kind)
     } by {
-      if end.jumps_ahead(end.jobs[release.job], waiting, release.kind) {
+      if end.jumps_ahead(start, end.jobs[release.job], waiting, release.kind) {
         rival_was_allowed(start, releases, end, at, id)
         rival_gave_no_way(start, releases, end, at, id)
       }
@@ -123,7 +123,7 @@ proof fn rival_was_allowed(start: Shop, releases: [Release], end: Shop, at: Int,
 
   require start.allows_after(releases[..at], release.kind, release.job)
   require end.jobs.has(id) and end.jobs.has(release.job)
-  require end.jumps_ahead(end.jobs[release.job], end.jobs[id], release.kind)
+  require end.jumps_ahead(start, end.jobs[release.job], end.jobs[id], release.kind)
 
   claim start.allows_after(releases[..at], release.kind, id)
   claim identical(start.jobs.get(id), end.jobs.get(id))

@@ -251,7 +251,7 @@ proof fn rival_gave_no_way(start: Shop, releases: [Release], end: Shop, at: Int,
   spec release = releases[at]
 
   require end.jobs.has(id) and end.jobs.has(release.job)
-  require end.jumps_ahead(end.jobs[release.job], end.jobs[id], release.kind)
+  require end.jumps_ahead(start, end.jobs[release.job], end.jobs[id], release.kind)
 
   claim not start.gives_way_after(releases[..at], end.jobs[id])
 

@@ -85,9 +85,9 @@ spec fn Shop.is_priority(self, id: Str) -> Bool {
     and every _, rival in @jobs { not (@may_reserve(rival) and rival.outranks(job)) }
 }
 
-spec fn Shop.may_reserve(self, job: Job) -> Bool {
-  @cutoff is some(cutoff) and job.due <= cutoff and job.contends(@stages)
-}
+spec fn Shop.may_reserve(self, job: Job) -> Bool { @is_overdue(job) and job.contends(@stages) }
+
+spec fn Shop.is_overdue(self, job: Job) -> Bool { @cutoff is some(cutoff) and job.due <= cutoff }
 
 // The job is waiting, isn't paused, and would fit if every stage were empty.
 spec fn Job.contends(self, stages: Map<Text, Stage>) -> Bool {
@@ -125,7 +125,16 @@ spec fn Shop.gives_way_to(self, id: Str, job: Job) -> Bool {
   @jobs.get(id) is some(priority)
     and @is_priority(id)
     and priority.outranks(job)
+    and not @may_overtake(job)
     and any name, _ in @stages { @clash_at(job, priority, name) }
+}
+
+// The job is overdue and its first stage is idle, so it needn't leave reserved room free.
+spec fn Shop.may_overtake(self, job: Job) -> Bool {
+  @is_overdue(job)
+    and @stages.get(job.route.steps[0].stage) is some(first)
+    and first.feed_at is some(mark)
+    and first.queue <= mark
 }
 
 spec fn Shop.clash_at(self, job: Job, priority: Job, name: Str) -> Bool {
@@ -142,6 +151,7 @@ spec fn Job.crowds(self, other: Job, stage: Str, room: Int) -> Bool {
 // This names the priority job, and the first stage on the job's route where it gives way to that.
 spec fn Shop.first_gives_way_at(self, reservation: Reservation, job: Job) -> Bool {
   priority = @jobs.get(reservation.job) else return false
+  if @may_overtake(job) { return false }
   @is_priority(reservation.job) and priority.outranks(job) and any at, step in job.route.steps {
     step.stage == reservation.stage
       and @clash_at(job, priority, step.stage)
@@ -230,9 +240,18 @@ spec fn Shop.gives_way_to_after(self, earlier: [Release], id: Str, job: Job) -> 
   @jobs.get(id) is some(priority)
     and @is_priority_after(earlier, id)
     and priority.outranks(job)
+    and not @may_overtake_after(earlier, job)
     and any name, stage in @stages {
       job.crowds(priority, name, stage.limit - stage.load - @load_from(earlier, name))
     }
+}
+
+// This is what `may_overtake` would say once the earlier releases had been made.
+spec fn Shop.may_overtake_after(self, earlier: [Release], job: Job) -> Bool {
+  @is_overdue(job)
+    and @stages.get(job.route.steps[0].stage) is some(first)
+    and first.feed_at is some(mark)
+    and first.queue + @queue_from(earlier, job.route.steps[0].stage) <= mark
 }
 
 // This is what `is_priority` would say once the earlier releases had been made.
@@ -321,11 +340,11 @@ spec fn Shop.avoids_full_stages(self, earlier: [Release], release: Release) -> B
 }
 
 // If the job is less urgent than the priority job of its turn, then once it's released, that still
-// has room at each stage that both visit.
+// has room at each stage that both visit, unless the job was overdue and its first stage idle.
 spec fn Shop.spares_priority(self, earlier: [Release], release: Release) -> Bool {
   @jobs.get(release.job) is some(job) and every id, priority in @jobs {
     if @is_priority_after(earlier, id) and priority.outranks(job) {
-      every name, stage in @stages {
+      @may_overtake_after(earlier, job) or every name, stage in @stages {
         if job.visits(name) and priority.visits(name) {
           stage.load + @load_from(earlier + [release], name) + priority.contribution(name)
             <= stage.limit
@@ -336,9 +355,7 @@ spec fn Shop.spares_priority(self, earlier: [Release], release: Release) -> Bool
 }
 
 // The job is overdue and waits, though its first stage is idle, and it isn't paused or held back.
-spec fn Shop.leaves_idle_for(self, job: Job) -> Bool {
-  @cutoff is some(cutoff) and job.due <= cutoff and @allows(:early, job)
-}
+spec fn Shop.leaves_idle_for(self, job: Job) -> Bool { @is_overdue(job) and @allows(:early, job) }
 
 spec fn Shop.has_none_out(self) -> Bool {
   every _, job in @jobs { not job.is_released }
@@ -401,13 +418,18 @@ spec fn Shop.is_overloaded_by(self, job: Job) -> Bool {
 }
 
 // The rival is more urgent, isn't paused and still waits, though it could have gone in this job's
-// place: it needs no more room at any stage, or it starts at the stage that was fed, doesn't give
-// way, and goes on to no full stage that the job doesn't go on to as well.
-spec fn Shop.jumps_ahead(self, job: Job, rival: Job, kind: ReleaseKind) -> Bool {
+// place, in the review that began with `start`:
+// - It needs no more room at any stage. If the job might have been taking reserved room to feed an
+//   idle stage, the rival starts there too.
+// - Or it starts at the stage that was fed, is overdue or doesn't give way, and goes on to no full
+//   stage that the job doesn't go on to as well.
+spec fn Shop.jumps_ahead(self, start: Shop, job: Job, rival: Job, kind: ReleaseKind) -> Bool {
+  starts_alike = rival.route.steps[0].stage == job.route.steps[0].stage
   rival.is_ready() and rival.outranks(job) and match kind {
-    :ordinary => every stage: Text { rival.contribution(stage) <= job.contribution(stage) }
-    :early => rival.route.steps[0].stage == job.route.steps[0].stage
-      and not @gives_way(rival)
+    :ordinary => (starts_alike or not start.may_overtake(job))
+      and every stage: Text { rival.contribution(stage) <= job.contribution(stage) }
+    :early => starts_alike
+      and (@is_overdue(rival) or not @gives_way(rival))
       and every name, stage in @stages {
         if rival.visits_later(name) { stage.load < stage.limit or job.visits_later(name) }
       }

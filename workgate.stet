@@ -456,8 +456,8 @@ pub fn Shop.cancel(edit self, id: Str) fails Refusal {
 // Goes through the pool, most urgent job first, and releases each job that fits. Any stage that's
 // still idle is then fed with the most urgent jobs that start there, until it isn't. That passes
 // over a job while any step after its first is at a full stage. Neither kind of release is of a job
-// that's paused, or gives way to the priority job. Returns the releases in the order that they were
-// made.
+// that's paused, or gives way to the priority job. An overdue job doesn't give way while its first
+// stage is idle. Returns the releases in the order that they were made.
 pub fn Shop.review(edit self) -> List<Release> {
   // Apart from what the early releases add, no stage is pushed over its limit, or further over it.
   claim every name, stage in @stages {
@@ -483,7 +483,8 @@ pub fn Shop.review(edit self) -> List<Release> {
     turn_avoids_full_stages(old self, result[..at], release)
   }
 
-  // No release of a less urgent job leaves the priority job short of room where both go.
+  // No release of a less urgent job leaves the priority job short of room where both go, unless
+  // that job was overdue and its first stage idle.
   claim every at, release in result { (old self).spares_priority(result[..at], release) } by {
     turn_spares_priority(old self, result[..at], release)
   }
@@ -519,7 +520,9 @@ pub fn Shop.review(edit self) -> List<Release> {
 
   // Nobody jumps the queue: a job is never left waiting for one that's less urgent and no easier.
   claim every release in result {
-    every _, waiting in @jobs { not @jumps_ahead(@jobs[release.job], waiting, release.kind) }
+    every _, waiting in @jobs {
+      not @jumps_ahead(old self, @jobs[release.job], waiting, release.kind)
+    }
   } by {
     nobody_jumps(old self, result, self, release)
   }
@@ -616,6 +619,10 @@ fn Shop.reservation_against(self, id: Str) -> Reservation? {
   priority = @jobs[priority_id]
   job = @jobs[id]
   if job.rank() <= priority.rank() { return none }
+
+  // Keeping a stage idle while overdue work waits for it can stop a shop from ever catching up.
+  is_overdue = @cutoff is some(cutoff) and job.due <= cutoff
+  if is_overdue and @stages[job.route.stage()].is_idle() { return none }
   proof totals_are_in_range(self)
   proof route.every_step_counts(job.route)
   for at, step in job.route.steps {

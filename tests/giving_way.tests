@@ -99,7 +99,7 @@ test "a job that's more urgent than the priority job never gives way" {
   expect shop.job("Q") == :blocked(Bottleneck { stage: "weld", needed: 2h, shortfall: 2h })
 }
 
-test "a job gives way even if that leaves a stage idle" {
+test "a job that isn't overdue gives way even if that leaves a stage idle" {
   var shop = busy_saw()
   shop.add_stage("drill", limit: 1h)
   shop.cancel("B")

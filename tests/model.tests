@@ -96,8 +96,11 @@ fn Model.giving_way(self) -> Map<Text, Reservation> {
   priority = @priority() else return found
   stages = @stages()
   for order in @pool() {
+    first = stages[order.steps[0].stage]
+    is_overdue = @cutoff is some(cutoff) and order.due <= cutoff
+    is_first_idle = first.feed_at is some(mark) and first.queue <= mark
     for step in order.steps {
-      if not is_less_urgent or found.has(order.id) { break }
+      if not is_less_urgent or (is_overdue and is_first_idle) or found.has(order.id) { break }
       if not priority.steps.any(visit => visit.stage == step.stage) { continue }
       stage = stages[step.stage]
       total = stage.load.micros() + stage.reserved.micros() + order.counts_for(step.stage).micros()
