@@ -212,6 +212,7 @@ proof fn giving_way_carries_on(
   require now.follows(start, earlier)
   claim start.gives_way_after(earlier + later, job) == now.gives_way_after(later, job)
 
+  overtaking_carries_on(start, earlier, now, later, job)
   prove every id: Text { start.jobs.has(id) == now.jobs.has(id) }
   prove every id: Text {
     start.gives_way_to_after(earlier + later, id, job) == now.gives_way_to_after(later, id, job)
@@ -228,6 +229,19 @@ proof fn giving_way_carries_on(
       }
     }
   }
+}
+
+proof fn overtaking_carries_on(
+  start: Shop,
+  earlier: [Release],
+  now: Shop,
+  later: [Release],
+  job: Job,
+) {
+  require now.follows(start, earlier)
+  claim start.may_overtake_after(earlier + later, job) == now.may_overtake_after(later, job)
+
+  additions_carry_on(start, earlier, now, later, job.route.steps[0].stage)
 }
 
 proof fn priority_carries_on(

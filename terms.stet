@@ -248,6 +248,7 @@ spec fn Shop.gives_way_to_after(self, earlier: [Release], id: Str, job: Job) -> 
 
 // This is what `may_overtake` would say once the earlier releases had been made.
 spec fn Shop.may_overtake_after(self, earlier: [Release], job: Job) -> Bool {
+  opaque
   @is_overdue(job)
     and @stages.get(job.route.steps[0].stage) is some(first)
     and first.feed_at is some(mark)
