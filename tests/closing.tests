@@ -1,4 +1,5 @@
 // Closing a stage and opening it again, by the calls that the README shows, in the README's order.
+import random
 import workgate { Reservation, Shop }
 import ./helpers { day, metal_shop, review, send_out, steps }
 
@@ -33,5 +34,34 @@ test "a job that gives way at weld isn't released by a review after any of the c
   for call in calls_on_weld() {
     make(edit shop, call)
     expect review(edit shop) == []
+  }
+}
+
+// Closing begins from a shop that has been reviewed, as it is if a review follows each change.
+test "in any shop, no job that visits weld is released from the first call until its limit is back" {
+  var rng = random.new(each(0..300)), shop = metal_shop(), visits_weld = Set<Text>()
+  if rng.below(4) > 0 { shop.set_cutoff(day(rng.below(6))) }
+  for number in 0..12 {
+    visits = List.filled_by(
+      1 + rng.below(3),
+      _ => (["saw", "weld", "paint"][rng.below(3)], (1 + rng.below(14)) * 1h),
+    )
+
+    shop.add_job("{number}", day(rng.below(6)), steps(visits))
+    if visits.any(((stage, _)) => stage == "weld") { visits_weld.add("{number}") }
+    if rng.below(3) == 0 { _ = shop.review() }
+  }
+
+  calls = calls_on_weld()
+  for _ in 0..20 {
+    id = "{rng.below(12)}"
+    if shop.job(id) is some(:at(stage)) { shop.finish_step(id, stage) }
+    _ = shop.review()
+    var closing = copy shop
+    for at, call in calls {
+      make(edit closing, call)
+      is_open = at >= 2 and closing.stage("weld")?.limit == 10h
+      for release in closing.review() { expect is_open or not visits_weld.has(release.job) }
+    }
   }
 }
