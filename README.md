@@ -90,12 +90,15 @@ Pauses aren't counted, so one resume is always enough, and resuming a waiting jo
 changes nothing. Both calls refuse a job that has left the pool: with `already_released` while it's in
 the shop, and with `unknown_job` after that.
 
-**To close a stage,** as when its machine breaks down, give it a limit of 0 and a mark of none. No job
-that visits it is then released, though those that are out already carry on. A limit of 0 isn't enough,
-since the stage would still be fed with jobs that start there.
+**To close a stage,** as when its machine breaks down, give it a mark of none, and then a limit of 0. No
+job that visits it is then released, though those that are out already carry on.
 
-    shop.set_limit("weld", 0s)
     shop.set_feed_at("weld", none)
+    shop.set_limit("weld", 0s)
+
+**The order matters: close a stage by its mark first, and open it by its limit first.** While it has a
+limit of 0 and a mark, a review can still feed it with jobs that start there. A mark of none lets no new
+job go, but nor does it stop one that fits, so don't put off the second call.
 
 To open it again, put both back. `stage(name)` tells you what they are before you close it.
 
@@ -226,6 +229,8 @@ and [proved.stet](proved.stet), and are written in the terms of [terms.stet](ter
 - Which `Refusal` a call gets when it has several faults, and the text of each.
 - Which of two equal bottlenecks is named.
 - That one shop, which is about 80% busy, catches up after a stop of three days, with or without a cutoff.
+- That a shop that has been reviewed releases nothing to a stage while it's closed in the order above,
+  even with a review after each call.
 - That `feed_at` is 0 if you leave it out of `add_stage`, and `step` is none if you leave it out.
 - That a pool of 100,001 overdue jobs is added, reviewed and shown job by job in under 10 seconds. It
   takes about 0.2 s. Pausing and resuming each of the 50,001 that are left has the same time limit.

@@ -224,7 +224,8 @@ pub fn Shop.set_limit(edit self, name: Str, limit: Duration) fails Refusal {
 
 // Changes a stage's feed mark, which is as in `add_stage`. No job is released or called back.
 //
-// A mark of none and a limit of 0 close the stage, so that no job that visits it is released.
+// A mark of none and a limit of 0 close the stage, so that no job that visits it is released. Close
+// it by its mark first, and open it by its limit first, or a review in between could feed it.
 pub fn Shop.set_feed_at(edit self, name: Str, feed_at: Duration?) fails Refusal {
   claim succeeds == ((old @stages).has(name) and (feed_at else 0s) >= 0s)
   claim if succeeds {
