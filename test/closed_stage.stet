@@ -1,0 +1,62 @@
+// Times changes to the limits of a shop with a cutoff and 100,000 jobs, while a stage that they all
+// visit is closed. Tests can't, since their clock is simulated.
+import random
+import workgate { Shop, Step }
+
+const stage_count = 50
+const job_count = 100_000
+
+type Problem = wrong_answer(Text) | too_slow(Duration)
+
+fn check(is_right: Bool, what: Str) {
+  if not is_right { fail Problem.wrong_answer(what) }
+}
+
+fn time_of<E>(label: Str, work: fn() fails E) -> Duration {
+  start = Clock.monotonic()
+  work()
+  taken = Clock.monotonic() - start
+  Console.print("{label}: {taken}")
+  taken
+}
+
+// Each job has four steps at random stages, and then one at pack.
+fn overdue_shop() -> Shop {
+  var shop = Shop.new(), rng = random.new(1)
+  for number in 0..stage_count { shop.add_stage("s{number}", limit: 40h) }
+  shop.add_stage("pack", limit: 40h)
+  for number in 0..job_count {
+    var steps = List.filled_by(4, _ => Step { stage: "s{rng.below(stage_count)}", work: 1h })
+    steps.push(Step { stage: "pack", work: 1h })
+    shop.add_job("{number}", Moment.epoch() + rng.below(10_000) * 1h, steps)
+  }
+
+  shop.set_cutoff(Moment.epoch() + 10_000h)
+  shop
+}
+
+fn close(edit shop: Shop, name: Str) {
+  shop.set_feed_at(name, none)
+  shop.set_limit(name, 0s)
+}
+
+fn raise_limits(edit shop: Shop) {
+  for hours in 41..=44 {
+    for number in 0..stage_count { shop.set_limit("s{number}", hours * 1h) }
+  }
+}
+
+fn close_raise_and_open() {
+  var shop = overdue_shop()
+  close(edit shop, "pack")
+  raise_limits(edit shop)
+  check(shop.priority_job() is none, "the priority job, while pack is closed")
+  shop.set_limit("pack", 40h)
+  shop.set_feed_at("pack", 0s)
+  check(shop.priority_job() == shop.pool()[0], "the priority job, once pack is open")
+}
+
+fn main() {
+  taken = time_of("close pack, raise the other limits and open it", () => close_raise_and_open())
+  if taken >= 10s { fail Problem.too_slow(taken) }
+}
