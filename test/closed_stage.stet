@@ -56,7 +56,49 @@ fn close_raise_and_open() {
   check(shop.priority_job() == shop.pool()[0], "the priority job, once pack is open")
 }
 
+// Leaves most of the pool larger than some limit, in a way that the seed picks. Pack is closed or
+// nearly so, as some other stages may be, and each stage may have an urgent job that's too large.
+fn obstruct(edit shop: Shop, seed: Int) {
+  var rng = random.new(seed)
+  for number in 0..stage_count {
+    name = "s{number}"
+    if rng.below(3) < seed % 3 { close(edit shop, name) }
+    if rng.below(2) == 0 {
+      step = Step { stage: name, work: 40h + rng.below(200) * 1m }
+      shop.add_job("large {number}", Moment.epoch(), [step, Step { stage: "pack", work: 1h }])
+    }
+  }
+
+  shop.set_limit("pack", rng.below(3) * 1m)
+}
+
+// Raises random limits by a second or by an hour. Pack's never rises enough to let a job in.
+fn raise_at_random(edit shop: Shop, seed: Int) {
+  var rng = random.new(seed)
+  for _ in 0..200 {
+    (name, rise) = if rng.below(4) == 0 {
+      ("pack", 1s)
+    } else {
+      ("s{rng.below(stage_count)}", if rng.below(2) == 0 { 1s } else { 1h })
+    }
+
+    stage = shop.stage(name) else panic("the shop has each of these stages")
+    shop.set_limit(name, stage.limit + rise)
+  }
+}
+
+// The two seconds are for a busy machine, and for the jobs that the new limits do let in.
+fn compare_with_open(seed: Int) {
+  var shop = overdue_shop()
+  open = time_of("raise limits in an open shop", () => raise_at_random(edit shop, seed))
+  shop = overdue_shop()
+  obstruct(edit shop, seed)
+  obstructed = time_of("and in an obstructed one", () => raise_at_random(edit shop, seed))
+  if obstructed > 2 * open + 2s { fail Problem.too_slow(obstructed) }
+}
+
 fn main() {
+  for seed in 0..6 { compare_with_open(seed) }
   taken = time_of("close pack, raise the other limits and open it", () => close_raise_and_open())
   if taken >= 10s { fail Problem.too_slow(taken) }
 }
