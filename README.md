@@ -146,8 +146,21 @@ the total time grows with the square of the pool: clearing 10,000 one-step jobs 
 20,000 took 46 s. Review a large pool on a timer. A job takes about 1 KB.
 
 A cutoff adds little to that. Moving it, or asking about a job or a stage, doesn't search the pool.
-Setting one where there was none does, and so does raising a limit while there is one. Each of those
-took under 1 ms for 10,000 jobs, and about 70 ms for a million.
+Setting one where there was none does. And while there is one, the search for the priority job sets aside
+each job that it finds to be larger than a limit, until that limit rises far enough. So closing a stage
+that most jobs visit is slow, but other limits are then as quick to raise as ever.
+
+| With a cutoff | 10,000 jobs | A million |
+|-|-|-|
+| Setting it where there was none | 1 ms | 90 ms |
+| Raising a limit that no job is larger than, with or without a closed stage | under 0.01 ms | under 0.01 ms |
+| Closing a stage that every job visits, or setting the cutoff while it's closed | 8 ms | 1 to 2 s |
+| Opening that stage again | under 1 ms | 20 ms |
+| Closing all 51 stages, and then opening that one last, in all | 20 ms | 4 s |
+
+The search stops at the first job that's within every limit. So the cost of closing a stage can fall on a
+later call, such as the one that releases or cancels that job, or opens another closed stage. Part of it
+comes again now and then if many jobs are canceled, resumed or given new dates while the stage is closed.
 
 ## What's proved
 These hold for every shop, after any series of calls. Here a job *fits* if releasing it would keep every
@@ -234,6 +247,8 @@ and [proved.stet](proved.stet), and are written in the terms of [terms.stet](ter
 - That `feed_at` is 0 if you leave it out of `add_stage`, and `step` is none if you leave it out.
 - That a pool of 100,001 overdue jobs is added, reviewed and shown job by job in under 10 seconds. It
   takes about 0.2 s. Pausing and resuming each of the 50,001 that are left has the same time limit.
+- That with a cutoff and 100,000 jobs, closing a stage that they all visit, raising other limits 200 times
+  and opening it again takes under 10 seconds. It takes about 0.4 s, counting adding the jobs.
 
 [tests/model.tests](tests/model.tests) compares every call with a plain model, on amounts from a
 microsecond to the most that a shop can hold. No rule is left to a check at run time.

@@ -1,10 +1,22 @@
 // Jobs in order of urgency. It's a heap, since adding to a SortedMap isn't proved never to panic.
+//
+// A job that's larger than a stage's limit can be set aside, until that limit rises far enough.
 
 // A job's id, and its rank when it was entered. The job with the lower rank is the more urgent.
 pub data Entry { rank: (Moment, Int), id: Text }
 
-pub type Ranking { heap: Heap<Entry> }
+// An entry that has been set aside, and its job's share of the stage that it's too large for.
+data Oversized { entry: Entry, share: Int }
+
+pub type Ranking {
+  heap: Heap<Entry>,
+  // The entries that are out of the order, by the stage whose limit they wait for.
+  aside: Map<Text, List<Oversized>>,
+  // How many entries there are, counting those that are set aside.
+  pub readonly size: Int,
+}
   claim is_in_heap_order(@heap)
+  claim @size == @heap.size + @aside.values().sum(list => list.size)
 
 spec fn is_in_heap_order(heap: Heap<Entry>) -> Bool {
   opaque
@@ -15,15 +27,32 @@ fn comes_first(entry: Entry, other: Entry) -> Bool { entry.rank < other.rank }
 
 pub spec fn Ranking.has(self, entry: Entry) -> Bool { @heap.items().has(entry) }
 
-pub fn Ranking.of(take entries: List<Entry>) -> Ranking {
-  claim every entry in old entries { result.has(entry) }
-
-  Ranking { heap: Heap.of(entries, comes_first) }
+pub spec fn Ranking.has_aside(self, entry: Entry, stage: Str, share: Int) -> Bool {
+  @aside.get(stage) is some(list) and list.has(Oversized { entry, share })
 }
 
-pub fn Ranking.size(self) -> Size { @heap.size }
+pub spec fn Ranking.keeps_aside(self, before: Ranking) -> Bool {
+  every entry: Entry {
+    every stage: Text {
+      every share: Int {
+        if before.has_aside(entry, stage, share) { @has_aside(entry, stage, share) }
+      }
+    }
+  }
+}
 
-// The most urgent entry, or none if there are none.
+// How many entries are in the order.
+pub spec fn Ranking.ranked(self) -> Int { @heap.size }
+
+pub fn Ranking.of(take entries: List<Entry>) -> Ranking {
+  claim every entry in old entries { result.has(entry) }
+  claim result.size == old entries.size
+
+  size = entries.size
+  Ranking { heap: Heap.of(entries, comes_first), aside: Map(), size }
+}
+
+// The most urgent entry that isn't set aside, or none if there are none.
 pub fn Ranking.first(self) -> read Entry? {
   claim every entry: Entry {
     if @has(entry) { result is some(first) and first.rank <= entry.rank }
@@ -33,19 +62,66 @@ pub fn Ranking.first(self) -> read Entry? {
 }
 
 pub fn Ranking.add(edit self, take entry: Entry) {
-  claim @has(old entry)
+  proved require @size < Int.max_value()
+  claim @has(old entry) and @size == old @size + 1 and @keeps_aside(old self)
   claim every other: Entry {
     if (old self).has(other) { @has(other) }
   }
 
   @heap.push(entry, comes_first)
+  @size += 1
 }
 
 pub fn Ranking.drop_first(edit self) {
-  claim @size() == max((old self).size() - 1, 0)
+  proved require @ranked() > 0
+  claim @ranked() < (old self).ranked() and @size < old @size and @keeps_aside(old self)
   claim every other: Entry {
     if (old self).has(other) { @has(other) or (old self).first() == other }
   }
 
   @heap.pop(comes_first)
+  @size -= 1
+}
+
+// Takes the first entry out of the order, until this stage's limit is at least `share`.
+pub fn Ranking.set_first_aside(edit self, stage: Str, share: Int) {
+  proved require @ranked() > 0
+  claim @ranked() < (old self).ranked() and @size == old @size and @keeps_aside(old self)
+  claim (old self).first() is some(first) and @has_aside(first, stage, share)
+  claim every other: Entry {
+    if (old self).has(other) { @has(other) or (old self).first() == other }
+  }
+
+  entry = @heap.pop(comes_first) else panic("there's a first entry")
+  @aside.get_or_insert(stage, []).push(Oversized { entry, share })
+}
+
+// Puts the entries that were set aside for this stage back in the order, if they're within `limit`.
+pub fn Ranking.bring_back(edit self, stage: Str, limit: Int) {
+  claim @size == old @size
+  claim every entry: Entry {
+    if (old self).has(entry) { @has(entry) }
+  }
+
+  claim every entry: Entry {
+    every name: Text {
+      every share: Int {
+        if (old self).has_aside(entry, name, share) {
+          if name == stage and share <= limit {
+            @has(entry)
+          } else {
+            @has_aside(entry, name, share)
+          }
+        }
+      }
+    }
+  }
+
+  list = @aside.swap_remove(stage) else return
+  var left = List<Oversized>()
+  for item in take list {
+    if item.share <= limit { @heap.push(item.entry, comes_first) } else { left.push(item) }
+  }
+
+  @aside[stage] = left
 }

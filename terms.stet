@@ -98,17 +98,22 @@ spec fn Job.contends(self, stages: Map<Text, Stage>) -> Bool {
 // The first entry is that of the most urgent job that contends, if any job does.
 spec fn ranks_contenders(ranking: Ranking, jobs: Map<Text, Job>, stages: Map<Text, Stage>) -> Bool {
   opaque
-  has_every_contender(ranking, jobs, stages)
+  has_every_ready_job(ranking, jobs, stages)
     and if ranking.first() is some(first) { is_current(first, jobs, stages) }
 }
 
-spec fn has_every_contender(
+// Each waiting job that isn't paused is in the order, or is set aside for a limit that it's over.
+spec fn has_every_ready_job(
   ranking: Ranking,
   jobs: Map<Text, Job>,
   stages: Map<Text, Stage>,
 ) -> Bool {
   every id, job in jobs {
-    if job.contends(stages) { ranking.has(Entry { rank: job.rank(), id }) }
+    entry = Entry { rank: job.rank(), id }
+    not job.is_ready() or ranking.has(entry) or any name, stage in stages {
+      job.contribution(name) > stage.limit
+        and ranking.has_aside(entry, name, job.contribution(name))
+    }
   }
 }
 

@@ -87,8 +87,8 @@ pub type Shop {
   // The work of all the jobs, with no discount. Keeping this in range keeps every load in range.
   booked: Int,
   cutoff: Moment?,
-  // The waiting jobs that aren't paused and are within every limit, among stale entries. The first
-  // is never stale, so it's the priority job if it's due by the cutoff. A shop with no cutoff keeps
+  // The waiting jobs that aren't paused, among stale entries. The first is never stale or larger
+  // than a limit, so it's the priority job if it's due by the cutoff. A shop with no cutoff keeps
   // this empty.
   contenders: Ranking,
 }
@@ -113,6 +113,7 @@ pub type Shop {
   }
   claim every _, job in @jobs { job.arrival < @arrivals }
   claim @cutoff is none or ranks_contenders(@contenders, @jobs, @stages)
+  claim @contenders.size <= 2 * @jobs.size
   claim every method except [set_cutoff] { @cutoff == old @cutoff }
   // The rule about limits can't be kept by moving a limit, nor a stage made idle by moving its
   // mark.
@@ -216,9 +217,7 @@ pub fn Shop.set_limit(edit self, name: Str, limit: Duration) fails Refusal {
   edit stage = @stages.get(name) else fail :unknown_stage(name)
   if limit < 0s { fail :negative_limit(name) }
   before = replace(edit stage.limit, limit.micros())
-
-  // A job that was dropped for being too large may now be within the limit.
-  if @cutoff is not none and stage.limit > before { @contenders = rank_pool(@jobs) }
+  if stage.limit > before { @contenders.bring_back(name, stage.limit) }
   tidy(edit @contenders, @jobs, @stages)
 }
 
@@ -291,6 +290,7 @@ pub fn Shop.priority_job(self) -> Text? {
 }
 
 fn rank_pool(jobs: Map<Text, Job>) -> Ranking {
+  claim result.size <= jobs.size
   claim every id, job in jobs {
     not job.is_ready() or result.has(Entry { rank: job.rank(), id })
   }
@@ -302,42 +302,56 @@ fn rank_pool(jobs: Map<Text, Job>) -> Ranking {
   }))
 }
 
-// Drops stale entries until the first is a contender's. Those behind it are left for later, unless
-// they outnumber the jobs.
+// Drops stale entries, and sets aside jobs that are larger than a limit, until the first entry is a
+// contender's. Stale ones elsewhere are left for later, unless they outnumber the jobs.
 fn tidy(edit contenders: Ranking, jobs: Map<Text, Job>, stages: Map<Text, Stage>) {
   proved require every _, job in jobs {
     every name, _ in job.route.shares { stages.has(name) }
   }
 
-  claim if has_every_contender(old contenders, jobs, stages) {
+  claim contenders.size <= 2 * jobs.size
+  claim if has_every_ready_job(old contenders, jobs, stages) {
     ranks_contenders(contenders, jobs, stages)
   }
 
-  if contenders.size() > 2 * jobs.size { contenders = rank_pool(jobs) }
-  while contenders.first() is some(first) and is_stale(first, jobs, stages) {
-    invariant if has_every_contender(old contenders, jobs, stages) {
-      has_every_contender(contenders, jobs, stages)
+  if contenders.size > 2 * jobs.size { contenders = rank_pool(jobs) }
+  while contenders.first() is some(first) {
+    invariant contenders.size <= 2 * jobs.size
+    invariant if has_every_ready_job(old contenders, jobs, stages) {
+      has_every_ready_job(contenders, jobs, stages)
     }
 
-    decreases contenders.size()
+    decreases contenders.ranked()
 
-    contenders.drop_first()
+    if is_stale(first, jobs) {
+      contenders.drop_first()
+    } else {
+      (stage, share) = jobs[first.id].share_over_limit(stages) else return
+      contenders.set_first_aside(stage, share)
+    }
   }
 }
 
-// The entry's job has left the pool, is paused, has a new due date, or is larger than a limit.
-fn is_stale(entry: Entry, jobs: Map<Text, Job>, stages: Map<Text, Stage>) -> Bool {
-  proved require every _, job in jobs {
-    every name, _ in job.route.shares { stages.has(name) }
+// The entry's job has left the pool, is paused, or has a new due date.
+fn is_stale(entry: Entry, jobs: Map<Text, Job>) -> Bool {
+  job = jobs.get(entry.id) else return true
+  job.is_released or job.is_paused or job.rank() != entry.rank
+}
+
+// A stage whose whole limit is less than the job's share there, and that share, if there is one.
+fn Job.share_over_limit(self, stages: Map<Text, Stage>) -> (Str, Int)? {
+  proved require every name, _ in @route.shares { stages.has(name) }
+  claim if result is some((name, share)) {
+    share == @contribution(name) and stages.get(name) is some(stage) and share > stage.limit
+  } else {
+    every name, stage in stages { @contribution(name) <= stage.limit }
   }
 
-  claim result != is_current(entry, jobs, stages)
+  for name, share in @route.shares {
+    if share > stages[name].limit { return (name, share) }
+  }
 
-  job = jobs.get(entry.id) else return true
-  job.is_released
-    or job.is_paused
-    or job.rank() != entry.rank
-    or job.route.shares.any((name, share) => share > stages[name].limit)
+  none
 }
 
 // The job with the lower rank is the more urgent.
@@ -670,7 +684,7 @@ fn Shop.release(edit self, id: Str, kind: ReleaseKind) -> Release {
   shift_loads(edit @stages, job.route.shares, 1)
   @stages[job.route.stage()].queue += job.route.work_left
   proof same_limits_same_contenders(old @jobs, old @stages, @stages)
-  prove @cutoff is none or has_every_contender(@contenders, @jobs, @stages)
+  prove @cutoff is none or has_every_ready_job(@contenders, @jobs, @stages)
   tidy(edit @contenders, @jobs, @stages)
   Release { job: id, first_stage: @jobs[id].route.stage(), kind }
 }

@@ -76,3 +76,16 @@ test "the priority job reserves room for all its visits, and that isn't load" {
   shop.set_cutoff(none)
   expect shop.stage("saw")?.reserved == 0h
 }
+
+test "a job that's larger than two limits has priority once both have risen, in either order" {
+  var shop = unfed_shop([("saw", 0s), ("weld", 0s)])
+  shop.set_cutoff(day(1))
+  shop.add_job("P", day(1), steps([("saw", 4h), ("weld", 8h)]))
+  for name in each(["saw", "weld"], ["weld", "saw"]) {
+    shop.set_limit(name, 4h - 1us)
+    expect shop.priority_job() is none
+    shop.set_limit(name, 4h)
+  }
+
+  expect shop.priority_job() == "P"
+}
