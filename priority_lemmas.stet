@@ -12,20 +12,20 @@ proof fn ranking_stands(before: Shop, jobs: Map<Text, Job>, stages: Map<Text, St
 
   claim before.cutoff is none or ranks_contenders(before.contenders, jobs, stages)
 
+  ranking_misses_none(before, jobs, stages)
   prove every _, job in before.jobs { job.contends(stages) == job.contends(before.stages) }
   prove every _, job in jobs { not (job.is_released and job.contends(stages)) }
   prove every _, job in before.jobs { not (job.is_released and job.contends(stages)) }
 }
 
-proof fn same_limits_same_contenders(
-  jobs: Map<Text, Job>,
-  before: Map<Text, Stage>,
-  after: Map<Text, Stage>,
-) {
-  require same_settings(after, before)
-  claim every _, job in jobs { job.contends(after) == job.contends(before) }
+// No job goes missing from the ranking if none joins the pool, and the limits stay as they were.
+proof fn ranking_misses_none(before: Shop, jobs: Map<Text, Job>, stages: Map<Text, Stage>) {
+  require every id, job in jobs { job.is_released or identical(before.jobs.get(id), some(job)) }
+  require every name, stage in before.stages {
+    stages.get(name) is some(after) and after.limit == stage.limit
+  }
 
-  prove every name: Text { after.has(name) == before.has(name) }
+  claim before.cutoff is none or has_every_ready_job(before.contenders, jobs, stages)
 }
 
 proof fn next_or_ruled_out(shop: Shop, kind: ReleaseKind, ids: [Text], index: Int) {

@@ -119,7 +119,17 @@ pub fn Ranking.bring_back(edit self, stage: Str, limit: Int) {
 
   list = @aside.swap_remove(stage) else return
   var left = List<Oversized>()
-  for item in take list {
+  spec items = list
+  for at, item in take list {
+    invariant is_in_heap_order(@heap) and @heap.size + left.size == old @heap.size + at
+    invariant every entry: Entry {
+      if (old self).has(entry) { @heap.items().has(entry) }
+    }
+
+    invariant every seen in items[..at] {
+      if seen.share <= limit { @heap.items().has(seen.entry) } else { left.has(seen) }
+    }
+
     if item.share <= limit { @heap.push(item.entry, comes_first) } else { left.push(item) }
   }
 

@@ -683,8 +683,7 @@ fn Shop.release(edit self, id: Str, kind: ReleaseKind) -> Release {
   job.is_released = true
   shift_loads(edit @stages, job.route.shares, 1)
   @stages[job.route.stage()].queue += job.route.work_left
-  proof same_limits_same_contenders(old @jobs, old @stages, @stages)
-  prove @cutoff is none or has_every_ready_job(@contenders, @jobs, @stages)
+  proof ranking_misses_none(old self, @jobs, @stages)
   tidy(edit @contenders, @jobs, @stages)
   Release { job: id, first_stage: @jobs[id].route.stage(), kind }
 }
@@ -809,7 +808,7 @@ fn Shop.remove(edit self, id: Str) {
 
   @booked -= job.route.work
   @jobs.swap_remove(id)
-  proof same_limits_same_contenders(old @jobs, old @stages, @stages)
+  proof ranking_misses_none(old self, @jobs, @stages)
   tidy(edit @contenders, @jobs, @stages)
 }
 
