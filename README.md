@@ -78,6 +78,10 @@ step that it's on. Without a number, a report that's repeated or late is taken t
 current visit to the stage, and can finish work that hasn't been done. A number can't protect a new job
 that reuses an old one's id, so don't reuse an id while reports about it may still arrive.
 
+**Send each job's reports in order.** Numbers don't make them safe out of order. If step 2's finish arrives
+before step 1's, it's refused, and its room stays taken until you send it again. And the last report of a
+step's work left is the one that counts, so a late one of 6h replaces a newer one of 10m.
+
 **Pause a job that can't be started yet,** as when its material hasn't come, and resume it when it can.
 
     shop.pause("rail")

@@ -692,7 +692,7 @@ fn Shop.release(edit self, id: Str, kind: ReleaseKind) -> Release {
 // Returns the job's next stage, or none if that was its last, and the shop has now forgotten it.
 //
 // Give the step's number too, counting from 1 along the route. Without it, a report that arrives
-// twice can finish a later visit to the same stage.
+// twice can finish a later visit to the same stage. Even with it, send each job's reports in order.
 pub fn Shop.finish_step(edit self, id: Str, stage: Str, step: Int? = none) -> ignorable Text?
     fails Refusal {
   claim succeeds == ((old @jobs).get(id) is some(job) and job.is_at(stage) and job.is_on(step))

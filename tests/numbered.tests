@@ -1,6 +1,6 @@
 // Reports that give their step's number.
 import workgate { Shop }
-import ./helpers { day, loads, metal_shop, review, steps }
+import ./helpers { day, loads, metal_shop, review, send_out, steps }
 
 // Job A has two coats of paint, and its first has just been reported as finished.
 fn on_second_coat() -> Shop {
@@ -55,4 +55,21 @@ test "a number can't protect a new job that reuses an old one's id" {
     expect review(edit shop) == ["A"]
     expect shop.finish_step("A", "paint", step: 1) is none
   }
+}
+
+test "a finish that arrives too soon is refused, and its room stays taken until it's sent again" {
+  var shop = metal_shop()
+  send_out(edit shop, "A", [("saw", 1h), ("weld", 20h)])
+  expect shop.finish_step("A", "weld", step: 2) fails :job_is_at("saw")
+  shop.finish_step("A", "saw", step: 1)
+  expect loads(shop) == [0h, 10h, 0h]
+  shop.finish_step("A", "weld", step: 2)
+  expect loads(shop) == [0h, 0h, 0h]
+}
+
+test "a late report of the work left replaces a newer one about the same step" {
+  var shop = metal_shop()
+  send_out(edit shop, "A", [("saw", 8h)])
+  for left in [10m, 6h] { shop.report_work_left("A", "saw", left, step: 1) }
+  expect shop.stage("saw")?.queue == 6h
 }
