@@ -113,6 +113,9 @@ To open it again, put both back. `stage(name)` tells you what they are before yo
 - **Load.** The nth step of a route contributes 1/n of its work to its stage's load, from the job's
   release until that step is finished. Above, each job counts for 2 hours at saw and 3 at weld. Each
   contribution is rounded up to a microsecond, so seven sevenths of an hour don't quite fit in one.
+- **A limit bounds the discounted load, and not the queue.** A step keeps its discount when the job
+  reaches it, so the work that stands at a stage can be many times its limit. Ten jobs whose tenth step
+  is 10h at weld all fit in a limit of 10h, and can leave 100h standing there.
 - **Ordinary releases.** A review goes through the pool by due date, and then by arrival. It releases
   each job that keeps all of its stages within their limits, isn't paused and doesn't give way, and
   passes over the others.

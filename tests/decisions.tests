@@ -33,3 +33,16 @@ test "a passing shortage is named before a stage whose limit the job can never m
   shop.finish_step("hog", "saw")
   expect shop.job("gate") == :blocked(Bottleneck { stage: "weld", needed: 11h, shortfall: 1h })
 }
+
+test "a limit bounds the discounted load, so a queue can be many times as much" {
+  var shop = metal_shop()
+  ids = List.filled_by(10, number => "{number}")
+  route = steps(List.filled(9, ("saw", 1m))) + steps([("weld", 10h)])
+  for id in ids { shop.add_job(id, day(1), route) }
+  expect review(edit shop) == ids
+  for id in ids {
+    for step in 1..=9 { shop.finish_step(id, "saw", step) }
+  }
+
+  expect shop.stage("weld")?.load == 10h and shop.stage("weld")?.queue == 100h
+}
