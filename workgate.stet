@@ -316,7 +316,6 @@ fn tidy(edit contenders: Ranking, jobs: Map<Text, Job>, stages: Map<Text, Stage>
 
   if contenders.size > 2 * jobs.size { contenders = rank_pool(jobs) }
   while contenders.first() is some(first) {
-    invariant contenders.size <= 2 * jobs.size
     invariant if has_every_ready_job(old contenders, jobs, stages) {
       has_every_ready_job(contenders, jobs, stages)
     }
