@@ -1,7 +1,8 @@
 # Notes
 
 ## Open questions about the spec
-None. The owner's answers to the earlier questions are among the rules below.
+None. The owner's answers to the earlier questions are among the rules below, and those in REVIEWS.md
+keep the answers that the package gives today.
 
 ## Rules that must always hold
 A stage is *full* when its load is at or over its limit. A job is *held back* while any step after its

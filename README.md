@@ -101,8 +101,8 @@ job that visits it is then released, though those that are out already carry on.
     shop.set_limit("weld", 0s)
 
 **The order matters: close a stage by its mark first, and open it by its limit first.** While it has a
-limit of 0 and a mark, a review can still feed it with jobs that start there. A mark of none lets no new
-job go, but nor does it stop one that fits, so don't put off the second call.
+limit of 0 and a mark, a review can still feed it with jobs that start there. A mark of none isn't enough
+either, since it doesn't stop a job that fits, so don't put off the second call.
 
 To open it again, put both back. `stage(name)` tells you what they are before you close it.
 
@@ -147,15 +147,16 @@ To open it again, put both back. `stage(name)` tells you what they are before yo
 
 The jobs in a shop can add up to as much work as a Duration holds, which is about 36,000 years. A
 review looks at every job. In [bench/main.stet](bench/main.stet), with five steps a job, reviewing a
-full shop took about 1 ms for 10,000 jobs, and 0.5 s for a million. When there's room, a review also
-sorts the jobs that could have it, and took about 6 ms and 1.5 s. So with a review after every step,
+full shop took about 2 ms for 10,000 jobs, and 0.5 s for a million. When there's room, a review also
+sorts the jobs that could have it, and took about 8 ms and 1.5 s. So with a review after every step,
 the total time grows with the square of the pool: clearing 10,000 one-step jobs that way took 8 s, and
 20,000 took 46 s. Review a large pool on a timer. A job takes about 1 KB.
 
 A cutoff adds little to that. Moving it, or asking about a job or a stage, doesn't search the pool.
 Setting one where there was none does. And while there is one, the search for the priority job sets aside
 each job that it finds to be larger than a limit, until that limit rises far enough. So closing a stage
-that most jobs visit is slow, but other limits are then as quick to raise as ever.
+that most jobs visit is slow, but other limits are then as quick to raise as ever. These times are for a
+shop like the one in [test/closed_stage.stet](test/closed_stage.stet).
 
 | With a cutoff | 10,000 jobs | A million |
 |-|-|-|
@@ -249,8 +250,8 @@ and [proved.stet](proved.stet), and are written in the terms of [terms.stet](ter
 - Which `Refusal` a call gets when it has several faults, and the text of each.
 - Which of two equal bottlenecks is named.
 - That one shop, which is about 80% busy, catches up after a stop of three days, with or without a cutoff.
-- That a shop that has been reviewed releases nothing to a stage while it's closed in the order above,
-  even with a review after each call.
+- That a shop that has been reviewed releases no job that visits a stage while you close it in the order
+  above, even with a review after each call.
 - That `feed_at` is 0 if you leave it out of `add_stage`, and `step` is none if you leave it out.
 - That a pool of 100,001 overdue jobs is added, reviewed and shown job by job in under 10 seconds. It
   takes about 0.2 s. Pausing and resuming each of the 50,001 that are left has the same time limit.
