@@ -2,6 +2,8 @@
 //
 // A job that's larger than a stage's limit can be set aside, until that limit rises far enough.
 
+must not panic
+
 // A job's id, and its rank when it was entered. The job with the lower rank is the more urgent.
 pub data Entry { rank: (Moment, Int), id: Text }
 
@@ -74,7 +76,7 @@ pub fn Ranking.add(edit self, take entry: Entry) {
 
 pub fn Ranking.drop_first(edit self) {
   proved require @ranked() > 0
-  claim @ranked() < (old self).ranked() and @size < old @size and @keeps_aside(old self)
+  claim @ranked() == (old self).ranked() - 1 and @size == old @size - 1 and @keeps_aside(old self)
   claim every other: Entry {
     if (old self).has(other) { @has(other) or (old self).first() == other }
   }
@@ -86,7 +88,7 @@ pub fn Ranking.drop_first(edit self) {
 // Takes the first entry out of the order, until this stage's limit is at least `share`.
 pub fn Ranking.set_first_aside(edit self, stage: Str, share: Int) {
   proved require @ranked() > 0
-  claim @ranked() < (old self).ranked() and @size == old @size and @keeps_aside(old self)
+  claim @ranked() == (old self).ranked() - 1 and @size == old @size and @keeps_aside(old self)
   claim (old self).first() is some(first) and @has_aside(first, stage, share)
   claim every other: Entry {
     if (old self).has(other) { @has(other) or (old self).first() == other }
