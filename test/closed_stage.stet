@@ -1,24 +1,11 @@
 // Times changes to the limits of a shop with a cutoff and 100,000 jobs, while a stage that they all
-// visit is closed. Tests can't, since their clock is simulated.
+// visit is closed.
 import random
 import workgate { Shop, Step }
+import ./checks { check, check_time, time_of }
 
 const stage_count = 50
 const job_count = 100_000
-
-type Problem = wrong_answer(Text) | too_slow(Duration)
-
-fn check(is_right: Bool, what: Str) {
-  if not is_right { fail Problem.wrong_answer(what) }
-}
-
-fn time_of<E>(label: Str, work: fn() fails E) -> Duration {
-  start = Clock.monotonic()
-  work()
-  taken = Clock.monotonic() - start
-  Console.print("{label}: {taken}")
-  taken
-}
 
 // Each job has four steps at random stages, and then one at pack.
 fn overdue_shop() -> Shop {
@@ -93,12 +80,10 @@ fn compare_with_open(seed: Int) {
   open = time_of("raise limits in an open shop", () => raise_at_random(edit shop, seed))
   shop = overdue_shop()
   obstruct(edit shop, seed)
-  obstructed = time_of("and in an obstructed one", () => raise_at_random(edit shop, seed))
-  if obstructed > 2 * open + 2s { fail Problem.too_slow(obstructed) }
+  check_time("and in an obstructed one", 2 * open + 2s, () => raise_at_random(edit shop, seed))
 }
 
 fn main() {
   for seed in 0..6 { compare_with_open(seed) }
-  taken = time_of("close pack, raise the other limits and open it", () => close_raise_and_open())
-  if taken >= 10s { fail Problem.too_slow(taken) }
+  check_time("close pack, raise the other limits and open it", 10s, () => close_raise_and_open())
 }

@@ -1,22 +1,8 @@
-// Times a pool of 100,001 jobs that are all due before the cutoff. Tests can't, since their clock
-// is simulated.
+// Times a pool of 100,001 jobs that are all due before the cutoff.
 import workgate { Reservation, Shop, Step }
+import ./checks { check, check_time }
 
 const half = 50_000
-
-type Problem = wrong_answer(Text) | too_slow(Duration)
-
-fn check(is_right: Bool, what: Str) {
-  if not is_right { fail Problem.wrong_answer(what) }
-}
-
-fn within_ten_seconds<E>(work: fn() fails E) {
-  start = Clock.monotonic()
-  work()
-  taken = Clock.monotonic() - start
-  Console.print("took {taken}")
-  if taken >= 10s { fail Problem.too_slow(taken) }
-}
 
 fn add_review_and_show(edit shop: Shop) {
   for number in 0..=2 * half {
@@ -66,7 +52,7 @@ fn main() {
   var shop = Shop.new()
   shop.add_stage("saw", limit: 100_000h, feed_at: none)
   shop.set_cutoff(Moment.epoch() + 1000h)
-  within_ten_seconds(() => add_review_and_show(edit shop))
-  within_ten_seconds(() => pause_then_resume(edit shop))
-  within_ten_seconds(() => put_off_then_cancel(edit shop))
+  check_time("add, review and show", 10s, () => add_review_and_show(edit shop))
+  check_time("pause, then resume", 10s, () => pause_then_resume(edit shop))
+  check_time("put off, then cancel", 10s, () => put_off_then_cancel(edit shop))
 }

@@ -1,7 +1,7 @@
 // Closing a stage and opening it again, by the calls that the README shows, in the README's order.
 import random
-import workgate { Reservation, Shop }
-import ./helpers { day, metal_shop, review, send_out, steps }
+import workgate { Shop }
+import ./helpers { day, gives_way, metal_shop, random_route, review, send_out, steps }
 
 const readme: Str = embed "../README.md"
 
@@ -30,7 +30,7 @@ test "a job that gives way at weld isn't released by a review after any of the c
   shop.set_cutoff(day(1))
   shop.add_job("P", day(1), steps([("saw", 1h), ("weld", 10h)]))
   shop.add_job("B", day(2), steps([("weld", 8h)]))
-  expect shop.job("B") == :gives_way(Reservation { job: "P", stage: "weld" })
+  expect shop.job("B") == gives_way("P", "weld")
   for call in calls_on_weld() {
     make(edit shop, call)
     expect review(edit shop) == []
@@ -42,13 +42,9 @@ test "in any shop, no job that visits weld is released from the first call until
   var rng = random.new(each(0..300)), shop = metal_shop(), visits_weld = Set<Text>()
   if rng.below(4) > 0 { shop.set_cutoff(day(rng.below(6))) }
   for number in 0..12 {
-    visits = List.filled_by(
-      1 + rng.below(3),
-      _ => (["saw", "weld", "paint"][rng.below(3)], (1 + rng.below(14)) * 1h),
-    )
-
-    shop.add_job("{number}", day(rng.below(6)), steps(visits))
-    if visits.any(((stage, _)) => stage == "weld") { visits_weld.add("{number}") }
+    route = random_route(edit rng, most_hours: 14)
+    shop.add_job("{number}", day(rng.below(6)), route)
+    if route.any(step => step.stage == "weld") { visits_weld.add("{number}") }
     if rng.below(3) == 0 { _ = shop.review() }
   }
 

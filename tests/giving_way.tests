@@ -1,8 +1,6 @@
 // A less urgent job isn't released if it would take room that the priority job has reserved.
-import workgate { Bottleneck, JobStatus, Reservation, Shop }
-import ./helpers { day, review, send_out, steps, unfed_shop }
-
-fn gives_way(job: Str, stage: Str) -> JobStatus { :gives_way(Reservation { job, stage }) }
+import workgate { Bottleneck, Shop }
+import ./helpers { day, gives_way, review, send_out, steps, unfed_shop }
 
 fn busy_saw() -> Shop {
   var shop = unfed_shop([("saw", 10h)])

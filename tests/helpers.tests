@@ -1,4 +1,5 @@
-import workgate { Shop, Step }
+import random
+import workgate { JobStatus, Reservation, Shop, Step }
 
 pub fn day(number: Int) -> Moment { Moment.epoch() + number * 24h }
 
@@ -34,4 +35,15 @@ pub fn unfed_shop(limits: [(Str, Duration)]) -> Shop {
   var shop = Shop.new()
   for (name, limit) in limits { shop.add_stage(name, limit, feed_at: none) }
   shop
+}
+
+// The status of a job that gives way to this priority job at this stage.
+pub fn gives_way(job: Str, stage: Str) -> JobStatus { :gives_way(Reservation { job, stage }) }
+
+// One to three steps through a metal shop, each of a whole number of hours.
+pub fn random_route(edit rng: random.Rng, most_hours: Int) -> List<Step> {
+  List.filled_by(1 + rng.below(3), _ => Step {
+    stage: ["saw", "weld", "paint"][rng.below(3)],
+    work: (1 + rng.below(most_hours)) * 1h,
+  })
 }

@@ -1,6 +1,6 @@
 // An overdue job doesn't give way while its first stage is idle.
-import workgate { Bottleneck, Reservation, Shop }
-import ./helpers { day, metal_shop, review, send_out, steps }
+import workgate { Bottleneck, Shop }
+import ./helpers { day, gives_way, metal_shop, review, send_out, steps }
 
 // Saw is full, so the priority job P has to wait, with room reserved at weld.
 fn reserving_weld(route: [(Str, Duration)] = [("saw", 1h), ("weld", 16h)]) -> Shop {
@@ -24,7 +24,7 @@ test "it gives way if it's due a microsecond later, or the stage's mark is none"
   (due, mark) = each<(Moment, Duration?)>((day(3) + 1us, 0s), (day(3), none))
   shop.set_feed_at("weld", mark)
   shop.add_job("Q", due, steps([("weld", 6h)]))
-  expect shop.job("Q") == :gives_way(Reservation { job: "P", stage: "weld" })
+  expect shop.job("Q") == gives_way("P", "weld")
   expect review(edit shop).is_empty()
 }
 
@@ -34,7 +34,7 @@ test "idleness is judged just before each release, by the stage's mark" {
   shop.add_job("R", day(3), steps([("weld", 3h)]))
   expect shop.job("Q") == :fits and shop.job("R") == :fits
   expect review(edit shop) == ["Q"]
-  expect shop.job("R") == :gives_way(Reservation { job: "P", stage: "weld" })
+  expect shop.job("R") == gives_way("P", "weld")
   shop.set_feed_at("weld", 3h)
   expect shop.job("R") == :fits
   expect review(edit shop) == ["R"]
@@ -83,5 +83,5 @@ test "only its first stage counts, so it can pass a more urgent job that needs l
   shop.add_job("Q", day(2), steps([("paint", 1h), ("weld", 6h)]))
   shop.add_job("R", day(3), steps([("weld", 4h), ("paint", 4h)]))
   expect review(edit shop) == ["R"]
-  expect shop.job("Q") == :gives_way(Reservation { job: "P", stage: "weld" })
+  expect shop.job("Q") == gives_way("P", "weld")
 }

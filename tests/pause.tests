@@ -1,7 +1,7 @@
 // A paused job keeps its place in the pool, and isn't released until it's resumed.
 import random
-import workgate { Bottleneck, Reservation, Shop }
-import ./helpers { day, metal_shop, review, send_out, steps, unfed_shop }
+import workgate { Bottleneck, Shop }
+import ./helpers { day, gives_way, metal_shop, random_route, review, send_out, steps, unfed_shop }
 
 // A shop whose only stage is saw, with these jobs in its pool, due a day apart.
 fn saw_shop(jobs: [(Str, Duration)]) -> Shop {
@@ -97,7 +97,7 @@ test "the next overdue job has priority until the paused one is resumed" {
   expect shop.job("B") == :fits
   shop.resume("P")
   expect shop.priority_job() == "P" and shop.stage("saw")?.reserved == 7h
-  expect shop.job("B") == :gives_way(Reservation { job: "P", stage: "saw" })
+  expect shop.job("B") == gives_way("P", "saw")
   shop.pause("B")
   expect shop.job("B") == :paused
 }
@@ -117,12 +117,8 @@ test "paused jobs hold no other job up: the rest fare just as if those had been 
   var rng = random.new(each(0..100)), shop = metal_shop()
   shop.set_cutoff(day(rng.below(6)))
   for number in 0..12 {
-    visits = List.filled_by(
-      1 + rng.below(3),
-      _ => (["saw", "weld", "paint"][rng.below(3)], (1 + rng.below(12)) * 1h),
-    )
-
-    shop.add_job("{number}", day(rng.below(6)), steps(visits))
+    route = random_route(edit rng, most_hours: 12)
+    shop.add_job("{number}", day(rng.below(6)), route)
   }
 
   var without = copy shop
