@@ -1,5 +1,5 @@
 import workgate { Bottleneck }
-import ./helpers { day, metal_shop, steps }
+import ./helpers { day, metal_shop, review, steps }
 
 test "a job's status follows it from the pool to the end" {
   var shop = metal_shop()
@@ -29,5 +29,15 @@ test "the bottleneck is the stage that's shortest of room, and moves as room is 
 test "of equal bottlenecks, the first on the route is named" {
   var shop = metal_shop()
   shop.add_job("gate", day(1), steps([("weld", 11h), ("saw", 22h), ("paint", 33h)]))
+  expect shop.job("gate") == :blocked(Bottleneck { stage: "weld", needed: 11h, shortfall: 1h })
+}
+
+test "a passing shortage is named before a stage whose limit the job can never meet" {
+  var shop = metal_shop()
+  shop.add_job("hog", day(1), steps([("saw", 10h)]))
+  shop.add_job("gate", day(2), steps([("saw", 5h), ("weld", 22h)]))
+  expect review(edit shop) == ["hog"]
+  expect shop.job("gate") == :blocked(Bottleneck { stage: "saw", needed: 5h, shortfall: 5h })
+  shop.finish_step("hog", "saw")
   expect shop.job("gate") == :blocked(Bottleneck { stage: "weld", needed: 11h, shortfall: 1h })
 }

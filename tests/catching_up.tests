@@ -77,6 +77,6 @@ test "a shop with no cutoff catches up" {
   expect outcome.longest_wait == 77 and outcome.late_jobs == 30
 }
 
-test "so does one whose cutoff is kept at the present" {
+test "a shop whose cutoff is kept at the present catches up" {
   expect run_a_year(has_cutoff: true) == Outcome { longest_wait: 77, late_jobs: 35, latest: 44 }
 }

@@ -49,17 +49,6 @@ test "a mark is refused for an unknown stage, and then for being negative" {
   expect shop.stage("saw") == StageStatus { limit: 10h, feed_at: 0s, load: 0h, queue: 0h }
 }
 
-test "a limit of 0 and a mark of none close a stage, until it's given a limit again" {
-  var shop = metal_shop()
-  shop.set_limit("weld", 0s)
-  shop.set_feed_at("weld", none)
-  shop.add_job("A", day(1), steps([("weld", 1h)]))
-  shop.add_job("B", day(2), steps([("saw", 1h), ("weld", 1h)]))
-  expect review(edit shop).is_empty()
-  shop.set_limit("weld", 10h)
-  expect review(edit shop) == ["A", "B"]
-}
-
 test "a new due date moves a job in the pool, and a tie still goes by arrival" {
   var shop = metal_shop()
   for (id, due) in [("a", 9), ("b", 1), ("c", 2)] {

@@ -1,4 +1,5 @@
-// Closing a stage and opening it again, by the calls that the README shows, in the README's order.
+// Closing a stage and opening it again. Two of these tests read their calls from the README, to
+// check the order that it shows.
 import random
 import workgate { Shop }
 import ./helpers { day, gives_way, metal_shop, random_route, review, send_out, steps }
@@ -24,7 +25,35 @@ fn make(edit shop: Shop, call: Str) {
   }
 }
 
-test "a job that gives way at weld isn't released by a review after any of the calls" {
+fn close(edit shop: Shop, name: Str) {
+  shop.set_feed_at(name, none)
+  shop.set_limit(name, 0s)
+}
+
+test "a mark of none and a limit of 0 close a stage, until it's given a limit again" {
+  var shop = metal_shop()
+  close(edit shop, "weld")
+  shop.add_job("A", day(1), steps([("weld", 1h)]))
+  shop.add_job("B", day(2), steps([("saw", 1h), ("weld", 1h)]))
+  expect review(edit shop).is_empty()
+  shop.set_limit("weld", 10h)
+  expect review(edit shop) == ["A", "B"]
+}
+
+// This uses the order that the README warns against, to show the reason for the warning.
+test "a stage that's closed by its limit first can still be fed, until its mark is none too" {
+  var shop = metal_shop()
+  shop.set_limit("weld", 0s)
+  shop.add_job("fed", day(0), steps([("weld", 8h)]))
+  expect review(edit shop) == ["fed!"]
+  shop.finish_step("fed", "weld")
+  shop.set_feed_at("weld", none)
+  shop.add_job("A", day(1), steps([("weld", 1h)]))
+  shop.add_job("B", day(2), steps([("saw", 1h), ("weld", 1h)]))
+  expect review(edit shop).is_empty()
+}
+
+test "a job that gives way at weld isn't released by a review after any of the README's calls" {
   var shop = metal_shop()
   send_out(edit shop, "A", [("saw", 10h)])
   shop.set_cutoff(day(1))
@@ -38,7 +67,7 @@ test "a job that gives way at weld isn't released by a review after any of the c
 }
 
 // Closing begins from a shop that has been reviewed, as it is if a review follows each change.
-test "in any shop, no job that visits weld is released from the first call until its limit is back" {
+test "no job that visits weld is released from the README's first call until its limit is back" {
   var rng = random.new(each(0..300)), shop = metal_shop(), visits_weld = Set<Text>()
   if rng.below(4) > 0 { shop.set_cutoff(day(rng.below(6))) }
   for number in 0..12 {

@@ -75,3 +75,15 @@ test "by default, a stage is fed only once it has no work left at all" {
   shop.report_work_left("a", "saw", 0s)
   expect review(edit shop) == ["b!"]
 }
+
+test "a trickle of small jobs keeps an urgent one that's larger than the limit from going early" {
+  var shop = metal_shop()
+  shop.add_job("urgent", day(0), steps([("saw", 11h)]))
+  for _ in 0..100 {
+    shop.add_job("small", day(365), steps([("saw", 1m)]))
+    expect review(edit shop) == ["small"]
+    shop.finish_step("small", "saw")
+  }
+
+  expect review(edit shop) == ["urgent!"]
+}

@@ -22,7 +22,7 @@ test "a small job waits until the priority job has had its room" {
   expect shop.priority_job() is none and shop.stage("saw")?.reserved == 0h
 }
 
-test "it doesn't wait if the cutoff is a microsecond earlier, or is cleared" {
+test "no job gives way if the cutoff is a microsecond before the first due date, or is cleared" {
   var shop = busy_saw()
   shop.set_cutoff(each(some(day(1) - 1us), none))
   expect review(edit shop) == ["B"]

@@ -390,7 +390,11 @@ test "a shop agrees with the model after every event" (events: List<Event>) {
   compare(each(opening, [], opening + [:set_cutoff(6)]) + events, [1us])
 }
 
-test "they agree on amounts of any size" (events: List<Event>, unit: Duration, more: [Duration]) {
+test "a shop agrees with the model on amounts of any size" (
+  events: List<Event>,
+  unit: Duration,
+  more: [Duration],
+) {
   compare(opening + events, [unit] + copy more)
 }
 
@@ -461,20 +465,20 @@ const scales: List<List<Duration>> = [
 ]
 
 // Generated lists are short, and seldom take a job to the end of its route.
-test "they agree over a long, busy run" {
+test "a shop agrees with the model over a long, busy run" {
   var rng = random.new(each(1, 2, 3))
   events = each(opening, []) + List.filled_by(1500, _ => random_event(edit rng))
   compare(events, each(scales))
 }
 
-test "they agree in a crowded shop, where many jobs are due together" {
+test "a shop agrees with the model in a crowded shop, where many jobs are due together" {
   var rng = random.new(4)
   crowd = List.filled_by(450, _ => random_job(edit rng))
   compare(opening + crowd + List.filled_by(400, _ => random_event(edit rng)), [each(1us, 9h)])
 }
 
 // A long run fills its pool with jobs that can't move, so these start afresh, with a cutoff.
-test "they agree over many short runs in which jobs give way" {
+test "a shop agrees with the model over many short runs in which jobs give way" {
   var rng = random.new(each(0..150))
   crowd = List.filled_by(12, _ => random_job(edit rng))
   events = List.filled_by(60, _ => random_event(edit rng))
@@ -483,7 +487,7 @@ test "they agree over many short runs in which jobs give way" {
 
 // The runs above that are seeded pause nothing. In these, about one event in three pauses or
 // resumes.
-test "they agree over many short runs in which jobs are paused and resumed" {
+test "a shop agrees with the model over many short runs in which jobs are paused and resumed" {
   var rng = random.new(each(0..100))
   cutoff: Small? = if rng.below(4) == 0 { none } else { 6 + rng.below(8) }
   crowd = List.filled_by(12, _ => random_job(edit rng))

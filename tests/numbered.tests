@@ -1,4 +1,4 @@
-// Reports that give their step's number.
+// What a step's number in a report protects against, and what it doesn't.
 import workgate { Shop }
 import ./helpers { day, loads, metal_shop, review, send_out, steps }
 
@@ -72,4 +72,14 @@ test "a late report of the work left replaces a newer one about the same step" {
   send_out(edit shop, "A", [("saw", 8h)])
   for left in [10m, 6h] { shop.report_work_left("A", "saw", left, step: 1) }
   expect shop.stage("saw")?.queue == 6h
+}
+
+test "a repeated report with no number finishes a second visit to the stage, and frees its room" {
+  var shop = metal_shop()
+  shop.add_job("gate", day(1), steps([("paint", 4h), ("paint", 12h)]))
+  shop.add_job("rail", day(2), steps([("paint", 10h)]))
+  expect review(edit shop) == ["gate"]
+  for _ in 0..2 { shop.finish_step("gate", "paint") }
+  expect shop.job("gate") is none
+  expect review(edit shop) == ["rail"]
 }

@@ -101,3 +101,16 @@ test "any text can name a stage or a job" (stage: Text, id: Text) {
   shop.cancel(id)
   expect shop.job(id) is none
 }
+
+test "a limit bounds the discounted load, so a queue can be many times as much" {
+  var shop = metal_shop()
+  ids = List.filled_by(10, number => "{number}")
+  route = steps(List.filled(9, ("saw", 1m))) + steps([("weld", 10h)])
+  for id in ids { shop.add_job(id, day(1), route) }
+  expect review(edit shop) == ids
+  for id in ids {
+    for step in 1..=9 { shop.finish_step(id, "saw", step) }
+  }
+
+  expect shop.stage("weld")?.load == 10h and shop.stage("weld")?.queue == 100h
+}

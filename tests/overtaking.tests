@@ -1,4 +1,4 @@
-// An overdue job doesn't give way while its first stage is idle.
+// An overdue job overtakes the priority job, and doesn't give way, while its first stage is idle.
 import workgate { Bottleneck, Shop }
 import ./helpers { day, gives_way, metal_shop, review, send_out, steps }
 
@@ -19,7 +19,7 @@ test "a job that's due exactly at the cutoff takes reserved room, to feed an idl
   expect shop.priority_job() == "P" and shop.stage("weld")?.reserved == 4h + 30m
 }
 
-test "it gives way if it's due a microsecond later, or the stage's mark is none" {
+test "a job doesn't overtake if it's due just after the cutoff, or its first stage's mark is none" {
   var shop = reserving_weld([("saw", 10h), ("weld", 9h)])
   (due, mark) = each<(Moment, Duration?)>((day(3) + 1us, 0s), (day(3), none))
   shop.set_feed_at("weld", mark)
@@ -28,7 +28,7 @@ test "it gives way if it's due a microsecond later, or the stage's mark is none"
   expect review(edit shop).is_empty()
 }
 
-test "idleness is judged just before each release, by the stage's mark" {
+test "a job overtakes only if its first stage is down to its mark just before its release" {
   var shop = reserving_weld()
   shop.add_job("Q", day(2), steps([("weld", 3h)]))
   shop.add_job("R", day(3), steps([("weld", 3h)]))
@@ -46,19 +46,19 @@ fn with_large_job(take shop: Shop) -> Shop {
   shop
 }
 
-test "an overdue job that doesn't fit goes early" {
+test "an overdue job that doesn't fit overtakes by an early release" {
   var shop = with_large_job(reserving_weld())
   expect shop.job("Q") == :blocked(Bottleneck { stage: "drill", needed: 11h, shortfall: 1h })
   expect review(edit shop) == ["Q!"]
 }
 
-test "it doesn't if it's paused" {
+test "an overdue job doesn't overtake while it's paused" {
   var shop = with_large_job(reserving_weld())
   shop.pause("Q")
   expect review(edit shop).is_empty()
 }
 
-test "nor if it's held back" {
+test "an overdue job doesn't overtake while it's held back by a full stage" {
   var shop = reserving_weld()
   send_out(edit shop, "W", [("weld", 10h)])
   shop = with_large_job(shop)
@@ -77,7 +77,7 @@ test "an idle stage takes an overdue job that fits before a priority job that do
   expect review(edit shop) == ["P!"]
 }
 
-test "only its first stage counts, so it can pass a more urgent job that needs less room" {
+test "a job that overtakes can pass a smaller, more urgent one whose first stage isn't idle" {
   var shop = reserving_weld()
   shop.set_feed_at("paint", none)
   shop.add_job("Q", day(2), steps([("paint", 1h), ("weld", 6h)]))
