@@ -1,7 +1,7 @@
 // Closing a stage and opening it again. Two of these tests read their calls from the README, to
 // check the order that it shows.
 import random
-import workgate { Shop }
+import workgate { Bottleneck, Shop }
 import ./helpers { day, gives_way, metal_shop, random_route, review, send_out, steps }
 
 const readme: Str = embed "../README.md"
@@ -89,4 +89,46 @@ test "no job that visits weld is released from the README's first call until its
       for release in closing.review() { expect is_open or not visits_weld.has(release.job) }
     }
   }
+}
+
+test "a job whose id is reused while a stage is closed gets priority by its own size and rank" {
+  var shop = metal_shop()
+  shop.set_cutoff(day(2))
+  close(edit shop, "weld")
+  shop.add_job("P", day(1), steps([("weld", 8h)]))
+  shop.add_job("Q", day(2), steps([("weld", 4h)]))
+  expect shop.priority_job() is none
+  shop.cancel("P")
+  shop.add_job("P", day(2), steps([("weld", 2h)]))
+  shop.set_limit("weld", 2h)
+  expect shop.priority_job() == "P" and shop.stage("weld")?.reserved == 2h
+  shop.set_limit("weld", 10h)
+  expect shop.priority_job() == "Q" and shop.stage("weld")?.reserved == 4h
+}
+
+test "a job that's paused or put off while a stage is closed doesn't get priority when it opens" {
+  var shop = metal_shop()
+  shop.set_cutoff(day(3))
+  close(edit shop, "weld")
+  for index, id in ["P", "Q", "R"] { shop.add_job(id, day(index + 1), steps([("weld", 4h)])) }
+  shop.pause("P")
+  shop.set_due("Q", day(4))
+  shop.set_limit("weld", 10h)
+  expect shop.priority_job() == "R"
+  shop.resume("P")
+  expect shop.priority_job() == "P"
+}
+
+test "a job that's at a closed stage keeps its room at later ones, and can still finish" {
+  var shop = metal_shop()
+  shop.set_cutoff(day(-1))
+  send_out(edit shop, "A", [("weld", 1h), ("paint", 20h)])
+  close(edit shop, "weld")
+  shop.add_job("P", day(-1), steps([("saw", 1h), ("paint", 1h)]))
+  expect review(edit shop).is_empty()
+  expect shop.job("P") == :blocked(Bottleneck { stage: "paint", needed: 30m, shortfall: 30m })
+  expect shop.finish_step("A", "weld") == "paint"
+  expect review(edit shop).is_empty()
+  shop.finish_step("A", "paint")
+  expect review(edit shop) == ["P"]
 }

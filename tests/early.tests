@@ -87,3 +87,11 @@ test "a trickle of small jobs keeps an urgent one that's larger than the limit f
 
   expect review(edit shop) == ["urgent!"]
 }
+
+test "a mark may be above the limit, and the stage is then fed far past its limit" {
+  var shop = metal_shop()
+  shop.set_feed_at("saw", 100h)
+  for number in 1..=20 { shop.add_job("{number}", day(number), steps([("saw", 8h)])) }
+  expect review(edit shop) == List.filled_by(13, at => if at == 0 { "1" } else { "{at + 1}!" })
+  expect shop.stage("saw")?.load == 104h and shop.stage("saw")?.queue == 104h
+}

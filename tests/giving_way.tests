@@ -1,6 +1,6 @@
 // A less urgent job isn't released if it would take room that the priority job has reserved.
 import workgate { Bottleneck, Shop }
-import ./helpers { day, gives_way, review, send_out, steps, unfed_shop }
+import ./helpers { day, gives_way, metal_shop, review, send_out, steps, unfed_shop }
 
 fn busy_saw() -> Shop {
   var shop = unfed_shop([("saw", 10h)])
@@ -127,4 +127,18 @@ test "a stream of small jobs overtakes a large one only until the cutoff reaches
   }
 
   expect review(edit shop) == ["large"]
+}
+
+test "a released job that's given the earliest due date doesn't take the priority job's place" {
+  var shop = metal_shop()
+  shop.set_cutoff(day(1))
+  shop.add_job("A", day(2), steps([("saw", 6h)]))
+  expect review(edit shop) == ["A"]
+  shop.add_job("P", day(1), steps([("saw", 7h)]))
+  shop.add_job("B", day(3), steps([("saw", 3h)]))
+  shop.set_due("A", day(0))
+  expect shop.job("A") == :at("saw") and shop.pool() == ["P", "B"]
+  expect shop.job("B") == gives_way("P", "saw")
+  shop.cancel("P")
+  expect shop.priority_job() is none and shop.job("B") == :fits
 }

@@ -47,6 +47,16 @@ test "a bad job is refused" {
   expect shop.pool() == ["gate"]
 }
 
+test "a job with several faults is refused for its id, and then for its first bad step" {
+  var shop = metal_shop()
+  shop.add_job("A", day(1), steps([("saw", 1h)]))
+  expect shop.add_job("A", day(2), []) fails :duplicate_job("A")
+  expect shop.add_job("B", day(2), steps([("saw", 0s), ("dip", 1h)])) fails :no_work_at("saw")
+  expect shop.add_job("B", day(2), steps([("dip", 1h), ("saw", 0s)])) fails :unknown_stage("dip")
+  expect shop.add_job("B", day(2), steps([("dip", 0s)])) fails :unknown_stage("dip")
+  expect shop.pool() == ["A"]
+}
+
 test "a shop takes as much work as a Duration can hold, and no more" {
   var shop = metal_shop()
   longest = (1 << 60) * 1us

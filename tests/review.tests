@@ -1,3 +1,4 @@
+import workgate { Bottleneck }
 import ./helpers { day, loads, metal_shop, review, steps }
 
 test "an empty pool releases nothing" {
@@ -36,4 +37,14 @@ test "two visits to a stage have to fit together" {
   shop.add_job("gate", day(1), steps([("saw", 1h)]))
   shop.add_job("rail", day(2), steps([("saw", 5h), ("weld", 1h), ("saw", 15h)]))
   expect review(edit shop) == ["gate"]
+}
+
+test "each contribution is rounded up, so seven sevenths of an hour don't fit in one" {
+  var shop = metal_shop()
+  shop.set_limit("weld", 1h)
+  route = steps(List.filled(6, ("saw", 1m))) + steps([("weld", 1h)])
+  for number in 1..=7 { shop.add_job("{number}", day(number), route) }
+  expect review(edit shop) == ["1", "2", "3", "4", "5", "6"]
+  expect shop.job("7")
+    == :blocked(Bottleneck { stage: "weld", needed: 514_285_715us, shortfall: 5us })
 }
