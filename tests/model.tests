@@ -431,16 +431,19 @@ fn random_change(edit rng: random.Rng) -> Change {
     else => none
   }
 
-  match rng.below(21) {
+  match rng.below(29) {
     0 => :cancel
     1 => :set_due(random_small(edit rng))
     2..=5 => :work_left(station, random_small(edit rng), offset)
+    // Resuming is the likelier, so that most of the pool can move.
+    6..=7 => :pause
+    8..=13 => :resume
     else => :finish_step(station, offset)
   }
 }
 
 fn random_event(edit rng: random.Rng) -> Event {
-  match rng.below(38) {
+  match rng.below(46) {
     0..=4 => random_job(edit rng)
     5 => :stray_job(
       random_small(edit rng),
@@ -467,35 +470,21 @@ const scales: List<List<Duration>> = [
 // Generated lists are short, and seldom take a job to the end of its route.
 test "a shop agrees with the model over a long, busy run" {
   var rng = random.new(each(1, 2, 3))
-  events = each(opening, []) + List.filled_by(1500, _ => random_event(edit rng))
+  events = each(opening, []) + List.filled_by(2000, _ => random_event(edit rng))
   compare(events, each(scales))
 }
 
 test "a shop agrees with the model in a crowded shop, where many jobs are due together" {
   var rng = random.new(4)
   crowd = List.filled_by(450, _ => random_job(edit rng))
-  compare(opening + crowd + List.filled_by(400, _ => random_event(edit rng)), [each(1us, 9h)])
+  compare(opening + crowd + List.filled_by(500, _ => random_event(edit rng)), [each(1us, 9h)])
 }
 
-// A long run fills its pool with jobs that can't move, so these start afresh, with a cutoff.
-test "a shop agrees with the model over many short runs in which jobs give way" {
-  var rng = random.new(each(0..150))
+// A long run fills its pool with jobs that can't move, so these start afresh, mostly with a cutoff.
+test "a shop agrees with the model over many short runs" {
+  var rng = random.new(each(0..300))
+  cutoff: Small? = if rng.below(10) == 0 { none } else { 6 + rng.below(8) }
   crowd = List.filled_by(12, _ => random_job(edit rng))
-  events = List.filled_by(60, _ => random_event(edit rng))
-  compare(opening + [:set_cutoff(6 + rng.below(8))] + crowd + events, [1us])
-}
-
-// The runs above that are seeded pause nothing. In these, about one event in three pauses or
-// resumes.
-test "a shop agrees with the model over many short runs in which jobs are paused and resumed" {
-  var rng = random.new(each(0..100))
-  cutoff: Small? = if rng.below(4) == 0 { none } else { 6 + rng.below(8) }
-  crowd = List.filled_by(12, _ => random_job(edit rng))
-  events = List.filled_by(90, _ => match rng.below(6) {
-    0 => Event.change(u8(rng.below(256)), :pause)
-    1 => Event.change(u8(rng.below(256)), :resume)
-    else => random_event(edit rng)
-  })
-
+  events = List.filled_by(120, _ => random_event(edit rng))
   compare(opening + [:set_cutoff(cutoff)] + crowd + events, [1us])
 }
