@@ -170,7 +170,7 @@ proof fn one_turn(start: Shop, release: Release, end: Shop) {
   spec job = start.jobs[release.job]
 
   require release.first_stage == job.route.steps[0].stage
-  require identical(end.jobs.get(release.job), some(Job { ..job, is_released: true }))
+  require identical(end.jobs.get(release.job), some(Job { ..job, state: :released }))
   require end.keeps_other_jobs(start, release.job) and end.keeps_stage_settings(start)
   require end.cutoff == start.cutoff
   require every name, stage in end.stages {
@@ -315,7 +315,7 @@ proof fn totals_are_in_range(shop: Shop) {
 
 // A waiting job's work is booked but in no load, so its shortfall is in range too.
 proof fn leaves_work_out(shop: Shop, id: Str, name: Str) {
-  require shop.jobs.has(id) and not shop.jobs[id].is_released and shop.stages.has(name)
+  require shop.jobs.has(id) and shop.jobs[id].state != :released and shop.stages.has(name)
   claim shop.stages[name].load + shop.jobs[id].route.work <= max_work
 
   jobs = shop.jobs.values()

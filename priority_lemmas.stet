@@ -4,8 +4,14 @@ part of workgate
 
 // The ranking stays right through a change that leaves the pool and the limits as they were.
 proof fn ranking_stands(before: Shop, jobs: Map<Text, Job>, stages: Map<Text, Stage>) {
-  require every id, job in jobs { job.is_released or identical(before.jobs.get(id), some(job)) }
-  require every id, job in before.jobs { job.is_released or identical(jobs.get(id), some(job)) }
+  require every id, job in jobs {
+    job.state == :released or identical(before.jobs.get(id), some(job))
+  }
+
+  require every id, job in before.jobs {
+    job.state == :released or identical(jobs.get(id), some(job))
+  }
+
   require every name, stage in before.stages {
     stages.get(name) is some(after) and after.limit == stage.limit
   }
@@ -14,13 +20,16 @@ proof fn ranking_stands(before: Shop, jobs: Map<Text, Job>, stages: Map<Text, St
 
   ranking_misses_none(before, jobs, stages)
   prove every _, job in before.jobs { job.contends(stages) == job.contends(before.stages) }
-  prove every _, job in jobs { not (job.is_released and job.contends(stages)) }
-  prove every _, job in before.jobs { not (job.is_released and job.contends(stages)) }
+  prove every _, job in jobs { not (job.state == :released and job.contends(stages)) }
+  prove every _, job in before.jobs { not (job.state == :released and job.contends(stages)) }
 }
 
 // No job goes missing from the ranking if none joins the pool, and the limits stay as they were.
 proof fn ranking_misses_none(before: Shop, jobs: Map<Text, Job>, stages: Map<Text, Stage>) {
-  require every id, job in jobs { job.is_released or identical(before.jobs.get(id), some(job)) }
+  require every id, job in jobs {
+    job.state == :released or identical(before.jobs.get(id), some(job))
+  }
+
   require every name, stage in before.stages {
     stages.get(name) is some(after) and after.limit == stage.limit
   }
@@ -339,7 +348,7 @@ proof fn turn_spares_priority(start: Shop, earlier: [Release], release: Release)
   }
 
   prove every _, waiting in start.jobs {
-    waiting.is_released or every name: Text {
+    waiting.state == :released or every name: Text {
       if waiting.visits(name) { waiting.contribution(name) > 0 }
     }
   } by {

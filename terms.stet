@@ -56,7 +56,7 @@ spec fn Shop.is_fault_of_steps(self, reason: Refusal, steps: [Step]) -> Bool {
 spec fn Shop.is_fault_of_report(self, reason: Refusal, id: Str, stage: Str, step: Int?) -> Bool {
   job = @jobs.get(id) else return reason is :unknown_job(named) and named == id
   match reason {
-    :not_released(named) => named == id and not job.is_released
+    :not_released(named) => named == id and job.state != :released
     :job_is_at(actual) => actual != stage and job.is_at(actual)
     :job_is_on_step(actual) => job.is_at(stage) and job.is_on(actual) and not job.is_on(step)
     else => false
@@ -66,14 +66,13 @@ spec fn Shop.is_fault_of_report(self, reason: Refusal, id: Str, stage: Str, step
 // What the refusal says is true of a job that was to be paused or resumed.
 spec fn Shop.is_fault_of_pause(self, reason: Refusal, id: Str) -> Bool {
   job = @jobs.get(id) else return reason is :unknown_job(named) and named == id
-  reason is :already_released(named) and named == id and job.is_released
+  reason is :already_released(named) and named == id and job.state == :released
 }
 
-// The job is now paused or not, as given. Nothing else about it has changed, nor any other job, nor
-// any stage.
-spec fn Shop.differs_only_by_pause(self, before: Shop, id: Str, is_paused: Bool) -> Bool {
+// The job is now in this state. Nothing else about it has changed, nor any other job or any stage.
+spec fn Shop.differs_only_by_state(self, before: Shop, id: Str, state: JobState) -> Bool {
   before.jobs.get(id) is some(job)
-    and identical(@jobs.get(id), some(Job { ..job, is_paused }))
+    and identical(@jobs.get(id), some(Job { ..job, state }))
     and @keeps_other_jobs(before, id)
     and identical(@stages, before.stages)
 }
@@ -92,7 +91,7 @@ spec fn Shop.is_overdue(self, job: Job) -> Bool { @cutoff is some(cutoff) and jo
 // The job is waiting, isn't paused, and would fit if every stage were empty.
 spec fn Job.contends(self, stages: Map<Text, Stage>) -> Bool {
   opaque
-  @is_ready() and every name, stage in stages { @contribution(name) <= stage.limit }
+  @state == :ready and every name, stage in stages { @contribution(name) <= stage.limit }
 }
 
 // The first entry is that of the most urgent job that contends, if any job does.
@@ -110,7 +109,7 @@ spec fn has_every_ready_job(
 ) -> Bool {
   every id, job in jobs {
     entry = Entry { rank: job.rank(), id }
-    not job.is_ready() or ranking.has(entry) or any name, stage in stages {
+    job.state != :ready or ranking.has(entry) or any name, stage in stages {
       job.contribution(name) > stage.limit
         and ranking.has_aside(entry, name, job.contribution(name))
     }
@@ -166,7 +165,7 @@ spec fn Shop.first_gives_way_at(self, reservation: Reservation, job: Job) -> Boo
 
 // The rule for each kind of release, in terms of the job's steps, with no reserved room counted.
 spec fn Shop.allows(self, kind: ReleaseKind, job: Job) -> Bool {
-  job.is_ready() and match kind {
+  job.state == :ready and match kind {
     :ordinary => every name, stage in @stages {
       job.contribution(name) == 0 or stage.load + job.contribution(name) <= stage.limit
     }
@@ -275,7 +274,7 @@ spec fn Shop.is_priority_after(self, earlier: [Release], id: Str) -> Bool {
 // This is what `allows` would say once the earlier releases had been made.
 spec fn Shop.allows_after(self, earlier: [Release], kind: ReleaseKind, id: Str) -> Bool {
   @jobs.get(id) is some(job)
-    and job.is_ready()
+    and job.state == :ready
     and earlier.count(release => release.job == id) == 0
     and match kind {
       :ordinary => every name, stage in @stages {
@@ -364,7 +363,7 @@ spec fn Shop.spares_priority(self, earlier: [Release], release: Release) -> Bool
 spec fn Shop.leaves_idle_for(self, job: Job) -> Bool { @is_overdue(job) and @allows(:early, job) }
 
 spec fn Shop.has_none_out(self) -> Bool {
-  every _, job in @jobs { not job.is_released }
+  every _, job in @jobs { job.state != :released }
 }
 
 // None of this job's steps is at a stage with a limit of 0 and no feed mark.
@@ -399,8 +398,8 @@ spec fn released_exactly(
     } else {
       times == 1
         and before.get(id) is some(job)
-        and not job.is_released
-        and identical(after.get(id), some(Job { ..job, is_released: true }))
+        and job.state != :released
+        and identical(after.get(id), some(Job { ..job, state: :released }))
     }
   }
 }
@@ -431,7 +430,7 @@ spec fn Shop.is_overloaded_by(self, job: Job) -> Bool {
 //   stage that the job doesn't go on to as well.
 spec fn Shop.jumps_ahead(self, start: Shop, job: Job, rival: Job, kind: ReleaseKind) -> Bool {
   starts_alike = rival.route.steps[0].stage == job.route.steps[0].stage
-  rival.is_ready() and rival.outranks(job) and match kind {
+  rival.state == :ready and rival.outranks(job) and match kind {
     :ordinary => (starts_alike or not start.may_overtake(job))
       and every stage: Text { rival.contribution(stage) <= job.contribution(stage) }
     :early => starts_alike
@@ -476,9 +475,6 @@ spec fn Shop.is_in_order(self, ids: [Text]) -> Bool {
   }
 }
 
-// The job is in the pool, and isn't paused.
-spec fn Job.is_ready(self) -> Bool { not @is_released and not @is_paused }
-
 // Whether this job is the more urgent of the two.
 spec fn Job.outranks(self, rival: Job) -> Bool {
   @due < rival.due or (@due == rival.due and @arrival < rival.arrival)
@@ -498,11 +494,11 @@ spec fn Job.visits_later(self, stage: Str) -> Bool {
 }
 
 spec fn Job.load_on(self, stage: Str) -> Int {
-  if @is_released { @contribution(stage) } else { 0 }
+  if @state == :released { @contribution(stage) } else { 0 }
 }
 
 spec fn Job.is_at(self, stage: Str) -> Bool {
-  @is_released and @route.steps.get(@route.done) is some(step) and step.stage == stage
+  @state == :released and @route.steps.get(@route.done) is some(step) and step.stage == stage
 }
 
 // The job has finished just the steps before the one with this number, if a number is given.

@@ -70,13 +70,10 @@ type Amount = Int where 0 <= it <= max_work
 
 type Stage { limit: Amount, feed_at: Amount?, load: Int = 0, queue: Int = 0 }
 
-type Job {
-  due: Moment,
-  arrival: Int,
-  route: Route,
-  is_released: Bool = false,
-  is_paused: Bool = false,
-}
+type Job { due: Moment, arrival: Int, route: Route, state: JobState = :ready }
+
+// A job that's ready or paused is in the pool. Only one that's ready can be released.
+type JobState = ready | paused | released
 
 // The stages of a process, and the jobs that are waiting to enter it or are on their way through.
 pub type Shop {
@@ -102,10 +99,9 @@ pub type Shop {
   }
   // No work is done on a job while it's in the pool.
   claim every _, job in @jobs {
-    job.is_released
+    job.state == :released
       or (job.route.done == 0 and job.route.work_left == job.route.steps[0].work.micros())
   }
-  claim every _, job in @jobs { not (job.is_paused and job.is_released) }
   claim @booked == @jobs.values().sum(job => job.route.work) and @booked <= max_work
   // No two jobs are equally urgent, and the next one to arrive loses a tie with any that's here.
   claim every id, job in @jobs {
@@ -121,12 +117,14 @@ pub type Shop {
   // Only a review releases a job, and nothing puts one back in the pool to be released again.
   claim every pub method except [review] {
     every id, job in @jobs {
-      job.is_released == ((old @jobs).get(id)?.is_released else false)
+      (job.state == :released) == ((old @jobs).get(id)?.state == :released)
     }
   }
   // Nothing else pauses or resumes a job, and a new one isn't paused.
   claim every pub method except [pause, resume] {
-    every id, job in @jobs { job.is_paused == ((old @jobs).get(id)?.is_paused else false) }
+    every id, job in @jobs {
+      (job.state == :paused) == ((old @jobs).get(id)?.state == :paused)
+    }
   }
   // A job keeps its place in the order of arrival, and a new one comes after all the others.
   claim every pub method {
@@ -282,7 +280,7 @@ pub fn Shop.priority_job(self) -> Text? {
   }
 
   // Nobody is kept waiting for a job that's paused.
-  claim if result is some(id) { not @jobs[id].is_paused }
+  claim if result is some(id) { @jobs[id].state != :paused }
 
   cutoff = try @cutoff
   first = try @contenders.first()
@@ -292,10 +290,10 @@ pub fn Shop.priority_job(self) -> Text? {
 fn rank_pool(jobs: Map<Text, Job>) -> Ranking {
   claim result.size <= jobs.size
   claim every id, job in jobs {
-    not job.is_ready() or result.has(Entry { rank: job.rank(), id })
+    job.state != :ready or result.has(Entry { rank: job.rank(), id })
   }
 
-  Ranking.of(jobs.filter_map((id, job) => if job.is_released or job.is_paused {
+  Ranking.of(jobs.filter_map((id, job) => if job.state != :ready {
     none
   } else {
     Entry { rank: job.rank(), id }
@@ -334,7 +332,7 @@ fn tidy(edit contenders: Ranking, jobs: Map<Text, Job>, stages: Map<Text, Stage>
 // The entry's job has left the pool, is paused, or has a new due date.
 fn is_stale(entry: Entry, jobs: Map<Text, Job>) -> Bool {
   job = jobs.get(entry.id) else return true
-  job.is_released or job.is_paused or job.rank() != entry.rank
+  job.state != :ready or job.rank() != entry.rank
 }
 
 // A stage whose whole limit is less than the job's share there, and that share, if there is one.
@@ -365,7 +363,7 @@ pub fn Shop.add_job(edit self, id: Str, due: Moment, take steps: List<Step>) fai
       and old @arrivals < Int.max_value())
   claim if succeeds {
     @jobs.get(id) is some(job)
-      and not job.is_released
+      and job.state != :released
       and job.due == due
       and job.route.steps == old steps
       and @arrivals == old @arrivals + 1
@@ -427,32 +425,34 @@ pub fn Shop.set_due(edit self, id: Str, due: Moment) fails Refusal {
 // Keeps a waiting job from being released until it's resumed. It keeps its place in the pool,
 // but can't be the priority job, so it reserves no room.
 pub fn Shop.pause(edit self, id: Str) fails Refusal {
-  claim succeeds == ((old @jobs).get(id) is some(job) and not job.is_released)
-  claim if succeeds { @differs_only_by_pause(old self, id, true) }
+  claim succeeds == ((old @jobs).get(id) is some(job) and job.state != :released)
+  claim if succeeds { @differs_only_by_state(old self, id, :paused) }
   claim @pool() == (old self).pool() by { one_order(self, @pool(), (old self).pool()) }
   claim if fails { identical(self, old self) }
   claim if fails reason { @is_fault_of_pause(reason, id) }
 
-  @set_paused(id, true)
+  @set_pool_state(id, :paused)
 }
 
 // Makes a waiting job like any other again, however many times it was paused.
 pub fn Shop.resume(edit self, id: Str) fails Refusal {
-  claim succeeds == ((old @jobs).get(id) is some(job) and not job.is_released)
-  claim if succeeds { @differs_only_by_pause(old self, id, false) }
+  claim succeeds == ((old @jobs).get(id) is some(job) and job.state != :released)
+  claim if succeeds { @differs_only_by_state(old self, id, :ready) }
   claim @pool() == (old self).pool() by { one_order(self, @pool(), (old self).pool()) }
   claim if fails { identical(self, old self) }
   claim if fails reason { @is_fault_of_pause(reason, id) }
 
-  @set_paused(id, false)
+  @set_pool_state(id, :ready)
 }
 
-fn Shop.set_paused(edit self, id: Str, is_paused: Bool) fails Refusal {
+fn Shop.set_pool_state(edit self, id: Str, state: JobState) fails Refusal {
+  proved require state != :released
+
   edit job = @jobs.get(id) else fail :unknown_job(id)
-  if job.is_released { fail :already_released(id) }
-  if job.is_paused == is_paused { return }
-  job.is_paused = is_paused
-  if @cutoff is not none and not is_paused { @contenders.add(Entry { rank: job.rank(), id }) }
+  if job.state == :released { fail :already_released(id) }
+  if job.state == state { return }
+  job.state = state
+  if @cutoff is not none and state == :ready { @contenders.add(Entry { rank: job.rank(), id }) }
   tidy(edit @contenders, @jobs, @stages)
 }
 
@@ -487,7 +487,7 @@ pub fn Shop.review(edit self) -> List<Release> {
   claim released_exactly(result, old @jobs, @jobs)
 
   // No job is released while it's paused.
-  claim every release in result { not (old @jobs)[release.job].is_paused }
+  claim every release in result { not (old @jobs)[release.job].state == :paused }
 
   // Each release in the list is the one that was next, given those that are listed before it.
   claim (old self).is_in_turn(result)
@@ -614,7 +614,7 @@ fn Shop.may_release(self, id: Str, kind: ReleaseKind) -> Bool {
 
   proof totals_are_in_range(self)
   job = @jobs[id]
-  if job.is_released or job.is_paused { return false }
+  if job.state != :ready { return false }
   proof route.every_step_counts(job.route)
   match kind {
     :ordinary => job.route.shares.all((name, share) => share <= @stages[name].room())
@@ -625,7 +625,7 @@ fn Shop.may_release(self, id: Str, kind: ReleaseKind) -> Bool {
 
 // Where a waiting job first gives way to the priority job, or none if it doesn't.
 fn Shop.reservation_against(self, id: Str) -> Reservation? {
-  proved require @jobs.get(id) is some(waiting) and not waiting.is_released
+  proved require @jobs.get(id) is some(waiting) and waiting.state != :released
   claim (result is not none) == @gives_way(@jobs[id])
   claim if result is some(reservation) { @first_gives_way_at(reservation, @jobs[id]) }
 
@@ -673,13 +673,13 @@ fn Shop.release(edit self, id: Str, kind: ReleaseKind) -> Release {
   spec released = (old @jobs)[id]
 
   claim result.job == id and result.kind == kind
-  claim identical(@jobs.get(id), some(Job { ..released, is_released: true }))
+  claim identical(@jobs.get(id), some(Job { ..released, state: :released }))
   claim @keeps_other_jobs(old self, id)
   claim (old self).leads_to([result], self) by { one_turn(old self, result, self) }
 
   proof totals_are_in_range(self)
   edit job = @jobs[id]
-  job.is_released = true
+  job.state = :released
   shift_loads(edit @stages, job.route.shares, 1)
   @stages[job.route.stage()].queue += job.route.work_left
   proof ranking_misses_none(old self, @jobs, @stages)
@@ -726,7 +726,7 @@ pub fn Shop.finish_step(edit self, id: Str, stage: Str, step: Int? = none) -> ig
 
 // Takes a released job from its current stage to its next.
 fn move_on(edit stages: Map<Text, Stage>, edit job: Job) {
-  require job.is_released
+  require job.state == :released
   proved require not job.route.is_on_last_step()
   proved require every name, _ in job.route.shares { stages.has(name) }
   proved require every _, stage in stages { stage.is_in_range() }
@@ -788,7 +788,7 @@ pub fn Shop.report_work_left(edit self, id: Str, stage: Str, left: Duration, ste
 
 fn Shop.check_is_at(self, id: Str, stage: Str, step: Int?) fails Refusal {
   job = @jobs.get(id) else fail :unknown_job(id)
-  if not job.is_released { fail :not_released(id) }
+  if job.state != :released { fail :not_released(id) }
   if job.route.stage() != stage { fail :job_is_at(job.route.stage()) }
   current = job.route.done + 1
   if step is some(number) and number != current { fail :job_is_on_step(current) }
@@ -800,7 +800,7 @@ fn Shop.remove(edit self, id: Str) {
 
   proof totals_are_in_range(self)
   job = @jobs[id]
-  if job.is_released {
+  if job.state == :released {
     shift_loads(edit @stages, job.route.shares, -1)
     @stages[job.route.stage()].queue -= job.route.work_left
   }
@@ -841,15 +841,15 @@ pub fn Shop.job(self, id: Str) -> JobStatus? {
     match status {
       :fits => @lets_go(:ordinary, job)
       :gives_way(reservation) => @allows(:ordinary, job) and @first_gives_way_at(reservation, job)
-      :blocked(bottleneck) => job.is_ready() and @is_bottleneck(bottleneck, job)
-      :paused => job.is_paused
+      :blocked(bottleneck) => job.state == :ready and @is_bottleneck(bottleneck, job)
+      :paused => job.state == :paused
       :at(stage) => job.is_at(stage)
     }
   }
 
   job = try @jobs.get(id)
-  if job.is_released { return :at(job.route.stage()) }
-  if job.is_paused { return :paused }
+  if job.state == :released { return :at(job.route.stage()) }
+  if job.state == :paused { return :paused }
   proof totals_are_in_range(self)
   stage = @tightest(job.route.shares) else {
     return if @reservation_against(id) is some(reservation) {
@@ -924,12 +924,12 @@ fn to_duration(micros: Int) -> Duration {
 // The ids of the jobs that haven't been released, most urgent first.
 pub fn Shop.pool(self) -> List<Text> {
   claim every id: Text {
-    result.has(id) == (@jobs.get(id) is some(job) and not job.is_released)
+    result.has(id) == (@jobs.get(id) is some(job) and job.state != :released)
   }
 
   claim @is_in_order(result)
 
-  @by_urgency(@jobs.keys().filter(id => @jobs.get(id) is some(job) and not job.is_released))
+  @by_urgency(@jobs.keys().filter(id => @jobs.get(id) is some(job) and job.state != :released))
 }
 
 fn Shop.by_urgency(self, take ids: List<Text>) -> List<Text> {
