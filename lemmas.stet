@@ -172,7 +172,7 @@ proof fn one_turn(start: Shop, release: Release, end: Shop) {
   require release.first_stage == job.route.steps[0].stage
   require identical(end.jobs.get(release.job), some(Job { ..job, state: :released }))
   require end.keeps_other_jobs(start, release.job) and end.keeps_stage_settings(start)
-  require end.cutoff == start.cutoff
+  require end.priority.cutoff == start.priority.cutoff
   require every name, stage in end.stages {
     start.stages.get(name) is some(before)
       and stage.load == before.load + job.contribution(name)

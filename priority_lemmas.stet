@@ -3,7 +3,7 @@
 part of workgate
 
 // The ranking stays right through a change that leaves the pool and the limits as they were.
-proof fn ranking_stands(before: Shop, jobs: Map<Text, Job>, stages: Map<Text, Stage>) {
+proof fn ranking_stands(before: Shop, jobs: Jobs, stages: Stages) {
   require every id, job in jobs {
     job.state == :released or identical(before.jobs.get(id), some(job))
   }
@@ -16,7 +16,8 @@ proof fn ranking_stands(before: Shop, jobs: Map<Text, Job>, stages: Map<Text, St
     stages.get(name) is some(after) and after.limit == stage.limit
   }
 
-  claim before.cutoff is none or ranks_contenders(before.contenders, jobs, stages)
+  claim before.priority.cutoff is none
+    or starts_with_contender(before.priority.ranking, jobs, stages)
 
   ranking_misses_none(before, jobs, stages)
   prove every _, job in before.jobs { job.contends(stages) == job.contends(before.stages) }
@@ -25,7 +26,7 @@ proof fn ranking_stands(before: Shop, jobs: Map<Text, Job>, stages: Map<Text, St
 }
 
 // No job goes missing from the ranking if none joins the pool, and the limits stay as they were.
-proof fn ranking_misses_none(before: Shop, jobs: Map<Text, Job>, stages: Map<Text, Stage>) {
+proof fn ranking_misses_none(before: Shop, jobs: Jobs, stages: Stages) {
   require every id, job in jobs {
     job.state == :released or identical(before.jobs.get(id), some(job))
   }
@@ -34,7 +35,7 @@ proof fn ranking_misses_none(before: Shop, jobs: Map<Text, Job>, stages: Map<Tex
     stages.get(name) is some(after) and after.limit == stage.limit
   }
 
-  claim before.cutoff is none or has_every_ready_job(before.contenders, jobs, stages)
+  claim before.priority.cutoff is none or has_every_ready_job(before.priority.ranking, jobs, stages)
 }
 
 proof fn next_or_ruled_out(shop: Shop, kind: ReleaseKind, ids: [Text], index: Int) {

@@ -4,8 +4,11 @@
 
 must not panic
 
-// A job's id, and its rank when it was entered. The job with the lower rank is the more urgent.
-pub data Entry { rank: (Moment, Int), id: Text }
+// A job's due date and its number in the order of arrival. The lower rank is the more urgent.
+pub type Rank = (Moment, Int)
+
+// A job's id, and its rank when it was entered.
+pub data Entry { rank: Rank, id: Text }
 
 // An entry that has been set aside, and its job's share of the stage that it's too large for.
 data Oversized { entry: Entry, share: Int }
@@ -15,10 +18,10 @@ pub type Ranking {
   // The entries that are out of the order, by the stage whose limit they wait for.
   aside: Map<Text, List<Oversized>>,
   // How many entries there are, counting those that are set aside.
-  pub readonly size: Int,
+  pub readonly size_with_aside: Int,
 }
   claim is_in_heap_order(@heap)
-  claim @size == @heap.size + @aside.values().sum(list => list.size)
+  claim @size_with_aside == @heap.size + @aside.values().sum(list => list.size)
 
 spec fn is_in_heap_order(heap: Heap<Entry>) -> Bool {
   opaque
@@ -27,7 +30,7 @@ spec fn is_in_heap_order(heap: Heap<Entry>) -> Bool {
 
 fn comes_first(entry: Entry, other: Entry) -> Bool { entry.rank < other.rank }
 
-pub spec fn Ranking.has(self, entry: Entry) -> Bool { @heap.items().has(entry) }
+pub spec fn Ranking.has_in_order(self, entry: Entry) -> Bool { @heap.items().has(entry) }
 
 pub spec fn Ranking.has_aside(self, entry: Entry, stage: Str, share: Int) -> Bool {
   @aside.get(stage) is some(list) and list.has(Oversized { entry, share })
@@ -43,55 +46,60 @@ pub spec fn Ranking.keeps_aside(self, before: Ranking) -> Bool {
   }
 }
 
-// How many entries are in the order.
-pub spec fn Ranking.ranked(self) -> Int { @heap.size }
+pub spec fn Ranking.size_in_order(self) -> Int { @heap.size }
 
 pub fn Ranking.of(take entries: List<Entry>) -> Ranking {
-  claim every entry in old entries { result.has(entry) }
-  claim result.size == old entries.size
+  claim every entry in old entries { result.has_in_order(entry) }
+  claim result.size_with_aside == old entries.size
 
-  size = entries.size
-  Ranking { heap: Heap.of(entries, comes_first), aside: Map(), size }
+  size_with_aside = entries.size
+  Ranking { heap: Heap.of(entries, comes_first), aside: Map(), size_with_aside }
 }
 
 // The most urgent entry that isn't set aside, or none if there are none.
 pub fn Ranking.first(self) -> read Entry? {
   claim every entry: Entry {
-    if @has(entry) { result is some(first) and first.rank <= entry.rank }
+    if @has_in_order(entry) { result is some(first) and first.rank <= entry.rank }
   }
 
   @heap.peek()
 }
 
 pub fn Ranking.add(edit self, take entry: Entry) {
-  proved require @size < Int.max_value()
-  claim @has(old entry) and @size == old @size + 1 and @keeps_aside(old self)
+  proved require @size_with_aside < Int.max_value()
+  claim @has_in_order(old entry)
+    and @size_with_aside == old @size_with_aside + 1
+    and @keeps_aside(old self)
   claim every other: Entry {
-    if (old self).has(other) { @has(other) }
+    if (old self).has_in_order(other) { @has_in_order(other) }
   }
 
   @heap.push(entry, comes_first)
-  @size += 1
+  @size_with_aside += 1
 }
 
 pub fn Ranking.drop_first(edit self) {
-  proved require @ranked() > 0
-  claim @ranked() == (old self).ranked() - 1 and @size == old @size - 1 and @keeps_aside(old self)
+  proved require @size_in_order() > 0
+  claim @size_in_order() == (old self).size_in_order() - 1
+    and @size_with_aside == old @size_with_aside - 1
+    and @keeps_aside(old self)
   claim every other: Entry {
-    if (old self).has(other) { @has(other) or (old self).first() == other }
+    if (old self).has_in_order(other) { @has_in_order(other) or (old self).first() == other }
   }
 
   @heap.pop(comes_first)
-  @size -= 1
+  @size_with_aside -= 1
 }
 
 // Takes the first entry out of the order, until this stage's limit is at least `share`.
 pub fn Ranking.set_first_aside(edit self, stage: Str, share: Int) {
-  proved require @ranked() > 0
-  claim @ranked() == (old self).ranked() - 1 and @size == old @size and @keeps_aside(old self)
+  proved require @size_in_order() > 0
+  claim @size_in_order() == (old self).size_in_order() - 1
+    and @size_with_aside == old @size_with_aside
+    and @keeps_aside(old self)
   claim (old self).first() is some(first) and @has_aside(first, stage, share)
   claim every other: Entry {
-    if (old self).has(other) { @has(other) or (old self).first() == other }
+    if (old self).has_in_order(other) { @has_in_order(other) or (old self).first() == other }
   }
 
   entry = @heap.pop(comes_first) else panic("there's a first entry")
@@ -100,9 +108,9 @@ pub fn Ranking.set_first_aside(edit self, stage: Str, share: Int) {
 
 // Puts the entries that were set aside for this stage back in the order, if they're within `limit`.
 pub fn Ranking.bring_back(edit self, stage: Str, limit: Int) {
-  claim @size == old @size
+  claim @size_with_aside == old @size_with_aside
   claim every entry: Entry {
-    if (old self).has(entry) { @has(entry) }
+    if (old self).has_in_order(entry) { @has_in_order(entry) }
   }
 
   claim every entry: Entry {
@@ -110,7 +118,7 @@ pub fn Ranking.bring_back(edit self, stage: Str, limit: Int) {
       every share: Int {
         if (old self).has_aside(entry, name, share) {
           if name == stage and share <= limit {
-            @has(entry)
+            @has_in_order(entry)
           } else {
             @has_aside(entry, name, share)
           }
@@ -125,7 +133,7 @@ pub fn Ranking.bring_back(edit self, stage: Str, limit: Int) {
   for at, item in take list {
     invariant is_in_heap_order(@heap) and @heap.size + left.size == old @heap.size + at
     invariant every entry: Entry {
-      if (old self).has(entry) { @heap.items().has(entry) }
+      if (old self).has_in_order(entry) { @heap.items().has(entry) }
     }
 
     invariant every seen in items[..at] {

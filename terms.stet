@@ -19,8 +19,15 @@ spec fn Shop.keeps_stage_settings(self, before: Shop) -> Bool {
 }
 
 // No stage has come or gone, and each has the limit and the feed mark that it had.
-spec fn same_settings(after: Map<Text, Stage>, before: Map<Text, Stage>) -> Bool {
+spec fn same_settings(after: Stages, before: Stages) -> Bool {
   every name: Text { after.get(name)?.settings() == before.get(name)?.settings() }
+}
+
+// No job has work left at a stage that doesn't exist.
+spec fn has_every_stage(stages: Stages, jobs: Jobs) -> Bool {
+  every _, job in jobs {
+    every name, _ in job.route.shares { stages.has(name) }
+  }
 }
 
 spec fn Stage.settings(self) -> (Amount, Amount?) { (@limit, @feed_at) }
@@ -86,37 +93,35 @@ spec fn Shop.is_priority(self, id: Str) -> Bool {
 
 spec fn Shop.may_reserve(self, job: Job) -> Bool { @is_overdue(job) and job.contends(@stages) }
 
-spec fn Shop.is_overdue(self, job: Job) -> Bool { @cutoff is some(cutoff) and job.due <= cutoff }
+spec fn Shop.is_overdue(self, job: Job) -> Bool {
+  @priority.cutoff is some(cutoff) and job.due <= cutoff
+}
 
 // The job is waiting, isn't paused, and would fit if every stage were empty.
-spec fn Job.contends(self, stages: Map<Text, Stage>) -> Bool {
+spec fn Job.contends(self, stages: Stages) -> Bool {
   opaque
   @state == :ready and every name, stage in stages { @contribution(name) <= stage.limit }
 }
 
 // The first entry is that of the most urgent job that contends, if any job does.
-spec fn ranks_contenders(ranking: Ranking, jobs: Map<Text, Job>, stages: Map<Text, Stage>) -> Bool {
+spec fn starts_with_contender(ranking: Ranking, jobs: Jobs, stages: Stages) -> Bool {
   opaque
   has_every_ready_job(ranking, jobs, stages)
     and if ranking.first() is some(first) { is_current(first, jobs, stages) }
 }
 
 // Each waiting job that isn't paused is in the order, or is set aside for a limit that it's over.
-spec fn has_every_ready_job(
-  ranking: Ranking,
-  jobs: Map<Text, Job>,
-  stages: Map<Text, Stage>,
-) -> Bool {
+spec fn has_every_ready_job(ranking: Ranking, jobs: Jobs, stages: Stages) -> Bool {
   every id, job in jobs {
     entry = Entry { rank: job.rank(), id }
-    job.state != :ready or ranking.has(entry) or any name, stage in stages {
+    job.state != :ready or ranking.has_in_order(entry) or any name, stage in stages {
       job.contribution(name) > stage.limit
         and ranking.has_aside(entry, name, job.contribution(name))
     }
   }
 }
 
-spec fn is_current(entry: Entry, jobs: Map<Text, Job>, stages: Map<Text, Stage>) -> Bool {
+spec fn is_current(entry: Entry, jobs: Jobs, stages: Stages) -> Bool {
   jobs.get(entry.id) is some(job) and job.rank() == entry.rank and job.contends(stages)
 }
 
@@ -322,7 +327,7 @@ spec fn Shop.leads_to(self, releases: [Release], end: Shop) -> Bool {
 spec fn Shop.follows(self, start: Shop, releases: [Release]) -> Bool {
   released_exactly(releases, start.jobs, @jobs)
     and @keeps_stage_settings(start)
-    and @cutoff == start.cutoff
+    and @priority.cutoff == start.priority.cutoff
     and every name, stage in @stages {
       start.stages.get(name) is some(before)
         and stage.load == before.load + start.load_from(releases, name)
@@ -386,11 +391,7 @@ spec fn Shop.is_not_flooded(self, releases: [Release], name: Str) -> Bool {
 }
 
 // The jobs that left the pool are just those that are listed, once each. No job changed otherwise.
-spec fn released_exactly(
-  releases: [Release],
-  before: Map<Text, Job>,
-  after: Map<Text, Job>,
-) -> Bool {
+spec fn released_exactly(releases: [Release], before: Jobs, after: Jobs) -> Bool {
   every id: Text {
     times = releases.count(release => release.job == id)
     if times == 0 {
@@ -405,12 +406,7 @@ spec fn released_exactly(
 }
 
 // What the releases of one kind add to a stage's load.
-spec fn load_added(
-  jobs: Map<Text, Job>,
-  releases: [Release],
-  kind: ReleaseKind,
-  stage: Str,
-) -> Int {
+spec fn load_added(jobs: Jobs, releases: [Release], kind: ReleaseKind, stage: Str) -> Int {
   releases.sum(release => if release.kind == kind and jobs.get(release.job) is some(job) {
     job.contribution(stage)
   } else {

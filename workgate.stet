@@ -6,9 +6,9 @@ pub module
 must not panic
 must terminate
 
-part terms, lemmas, priority_lemmas
+part priority, terms, lemmas, priority_lemmas
 
-import ./ranking { Entry, Ranking }
+import ./ranking { Entry, Rank, Ranking }
 import ./refusal
 import ./route { Route, max_work }
 
@@ -75,23 +75,21 @@ type Job { due: Moment, arrival: Int, route: Route, state: JobState = :ready }
 // A job that's ready or paused is in the pool. Only one that's ready can be released.
 type JobState = ready | paused | released
 
+// Stages are found by name, and jobs by id.
+type Stages = Map<Text, Stage>
+type Jobs = Map<Text, Job>
+
 // The stages of a process, and the jobs that are waiting to enter it or are on their way through.
 pub type Shop {
-  stages: Map<Text, Stage>,
-  jobs: Map<Text, Job>,
+  stages: Stages,
+  jobs: Jobs,
   // How many jobs have ever been added. It numbers them, to break ties between due dates.
   arrivals: Int,
   // The work of all the jobs, with no discount. Keeping this in range keeps every load in range.
   booked: Int,
-  cutoff: Moment?,
-  // The waiting jobs that aren't paused, among stale entries. The first is never stale or larger
-  // than a limit, so it's the priority job if it's due by the cutoff. A shop with no cutoff keeps
-  // this empty.
-  contenders: Ranking,
+  priority: Priority,
 }
-  claim every _, job in @jobs {
-    every name, _ in job.route.shares { @stages.has(name) }
-  }
+  claim has_every_stage(@stages, @jobs)
   // Each stage's load is the sum of what the released jobs have yet to finish there.
   claim every name, stage in @stages { stage.load == @jobs.values().sum(job => job.load_on(name)) }
   claim every name, stage in @stages {
@@ -108,9 +106,9 @@ pub type Shop {
     every other, rival in @jobs { other == id or rival.arrival != job.arrival }
   }
   claim every _, job in @jobs { job.arrival < @arrivals }
-  claim @cutoff is none or ranks_contenders(@contenders, @jobs, @stages)
-  claim @contenders.size <= 2 * @jobs.size
-  claim every method except [set_cutoff] { @cutoff == old @cutoff }
+  claim @priority.cutoff is none or starts_with_contender(@priority.ranking, @jobs, @stages)
+  claim @priority.ranking.size_with_aside <= 2 * @jobs.size
+  claim every method except [set_cutoff] { @priority.cutoff == old @priority.cutoff }
   // The rule about limits can't be kept by moving a limit, nor a stage made idle by moving its
   // mark.
   claim every method except [add_stage, set_limit, set_feed_at] { @keeps_stage_settings(old self) }
@@ -145,16 +143,9 @@ pub type Shop {
 
 pub fn Shop.new() -> Shop {
   claim result.stages.is_empty() and result.jobs.is_empty() and result.arrivals == 0
-  claim result.cutoff is none
+  claim result.priority.cutoff is none
 
-  Shop {
-    stages: Map(),
-    jobs: Map(),
-    arrivals: 0,
-    booked: 0,
-    cutoff: none,
-    contenders: Ranking.of([]),
-  }
+  Shop { stages: Map(), jobs: Map(), arrivals: 0, booked: 0, priority: Priority {} }
 }
 
 // Adds a stage. An ordinary release may fill its load up to `limit`, and no further.
@@ -215,8 +206,7 @@ pub fn Shop.set_limit(edit self, name: Str, limit: Duration) fails Refusal {
   edit stage = @stages.get(name) else fail :unknown_stage(name)
   if limit < 0s { fail :negative_limit(name) }
   before = replace(edit stage.limit, limit.micros())
-  if stage.limit > before { @contenders.bring_back(name, stage.limit) }
-  tidy(edit @contenders, @jobs, @stages)
+  @priority.follow_limit(name, before, stage.limit, @jobs, @stages)
 }
 
 // Changes a stage's feed mark, which is as in `add_stage`. No job is released or called back.
@@ -249,110 +239,7 @@ pub fn Shop.set_feed_at(edit self, name: Str, feed_at: Duration?) fails Refusal 
   proof ranking_stands(old self, @jobs, @stages)
 }
 
-// Sets the cutoff, or clears it with none. The most urgent waiting job that's due at or before it
-// becomes the priority job. No job is released or called back.
-pub fn Shop.set_cutoff(edit self, cutoff: Moment?) {
-  claim identical(self, Shop { ..old self, cutoff, contenders: @contenders })
-
-  if cutoff is none {
-    @contenders = Ranking.of([])
-  } else if @cutoff is none {
-    @contenders = rank_pool(@jobs)
-    tidy(edit @contenders, @jobs, @stages)
-  }
-
-  @cutoff = cutoff
-}
-
-pub fn Shop.cutoff(self) -> Moment? {
-  claim result == @cutoff
-
-  @cutoff
-}
-
-// The most urgent waiting job that's due at or before the cutoff, or none if there's no such job.
-// That leaves out a job that's paused or is larger than a stage's whole limit, since it couldn't
-// use the room that it reserved.
-pub fn Shop.priority_job(self) -> Text? {
-  claim if result is some(id) { @is_priority(id) }
-  claim every id: Text {
-    if @is_priority(id) { result == id }
-  }
-
-  // Nobody is kept waiting for a job that's paused.
-  claim if result is some(id) { @jobs[id].state != :paused }
-
-  cutoff = try @cutoff
-  first = try @contenders.first()
-  if first.rank.0 <= cutoff { first.id } else { none }
-}
-
-fn rank_pool(jobs: Map<Text, Job>) -> Ranking {
-  claim result.size <= jobs.size
-  claim every id, job in jobs {
-    job.state != :ready or result.has(Entry { rank: job.rank(), id })
-  }
-
-  Ranking.of(jobs.filter_map((id, job) => if job.state != :ready {
-    none
-  } else {
-    Entry { rank: job.rank(), id }
-  }))
-}
-
-// Drops stale entries, and sets aside jobs that are larger than a limit, until the first entry is a
-// contender's. Stale ones elsewhere are left for later, unless they outnumber the jobs.
-fn tidy(edit contenders: Ranking, jobs: Map<Text, Job>, stages: Map<Text, Stage>) {
-  proved require every _, job in jobs {
-    every name, _ in job.route.shares { stages.has(name) }
-  }
-
-  claim contenders.size <= 2 * jobs.size
-  claim if has_every_ready_job(old contenders, jobs, stages) {
-    ranks_contenders(contenders, jobs, stages)
-  }
-
-  if contenders.size > 2 * jobs.size { contenders = rank_pool(jobs) }
-  while contenders.first() is some(first) {
-    invariant if has_every_ready_job(old contenders, jobs, stages) {
-      has_every_ready_job(contenders, jobs, stages)
-    }
-
-    decreases contenders.ranked()
-
-    if is_stale(first, jobs) {
-      contenders.drop_first()
-    } else {
-      (stage, share) = jobs[first.id].share_over_limit(stages) else return
-      contenders.set_first_aside(stage, share)
-    }
-  }
-}
-
-// The entry's job has left the pool, is paused, or has a new due date.
-fn is_stale(entry: Entry, jobs: Map<Text, Job>) -> Bool {
-  job = jobs.get(entry.id) else return true
-  job.state != :ready or job.rank() != entry.rank
-}
-
-// A stage whose whole limit is less than the job's share there, and that share, if there is one.
-fn Job.share_over_limit(self, stages: Map<Text, Stage>) -> (Str, Int)? {
-  proved require every name, _ in @route.shares { stages.has(name) }
-  claim if result is some((name, share)) {
-    share == @contribution(name) and stages.get(name) is some(stage) and share > stage.limit
-  } else {
-    every name, stage in stages { @contribution(name) <= stage.limit }
-  }
-
-  for name, share in @route.shares {
-    if share > stages[name].limit { return (name, share) }
-  }
-
-  none
-}
-
-// The job with the lower rank is the more urgent.
-fn Job.rank(self) -> (Moment, Int) { (@due, @arrival) }
+fn Job.rank(self) -> Rank { (@due, @arrival) }
 
 // Puts a job in the pool. Its steps are done in order, and may visit a stage more than once.
 pub fn Shop.add_job(edit self, id: Str, due: Moment, take steps: List<Step>) fails Refusal {
@@ -386,10 +273,10 @@ pub fn Shop.add_job(edit self, id: Str, due: Moment, take steps: List<Step>) fai
   // At a job every nanosecond, the numbers would last for 292 years.
   @arrivals = arrival.checked_add(1) else fail :too_many_jobs
   job = Job { due, arrival, route: Route.new(steps) }
+  rank = job.rank()
   @booked += job.route.work
   @jobs[id] = job
-  if @cutoff is not none { @contenders.add(Entry { rank: (due, arrival), id }) }
-  tidy(edit @contenders, @jobs, @stages)
+  @priority.enter(id, rank, @jobs, @stages)
 }
 
 fn Shop.check_steps(self, steps: [Step]) fails Refusal {
@@ -418,8 +305,7 @@ pub fn Shop.set_due(edit self, id: Str, due: Moment) fails Refusal {
 
   edit job = @jobs.get(id) else fail :unknown_job(id)
   job.due = due
-  if @cutoff is not none { @contenders.add(Entry { rank: job.rank(), id }) }
-  tidy(edit @contenders, @jobs, @stages)
+  @priority.enter(id, job.rank(), @jobs, @stages)
 }
 
 // Keeps a waiting job from being released until it's resumed. It keeps its place in the pool,
@@ -452,8 +338,11 @@ fn Shop.set_pool_state(edit self, id: Str, state: JobState) fails Refusal {
   if job.state == :released { fail :already_released(id) }
   if job.state == state { return }
   job.state = state
-  if @cutoff is not none and state == :ready { @contenders.add(Entry { rank: job.rank(), id }) }
-  tidy(edit @contenders, @jobs, @stages)
+  if state == :ready {
+    @priority.enter(id, job.rank(), @jobs, @stages)
+  } else {
+    @priority.skip_to_contender(@jobs, @stages)
+  }
 }
 
 // Takes a job out of the shop. If it has been released, that frees the room that it still takes.
@@ -635,7 +524,7 @@ fn Shop.reservation_against(self, id: Str) -> Reservation? {
   if job.rank() <= priority.rank() { return none }
 
   // Keeping a stage idle while overdue work waits for it can stop a shop from ever catching up.
-  is_overdue = @cutoff is some(cutoff) and job.due <= cutoff
+  is_overdue = @priority.cutoff is some(cutoff) and job.due <= cutoff
   if is_overdue and @stages[job.route.stage()].is_idle() { return none }
   proof totals_are_in_range(self)
   proof route.every_step_counts(job.route)
@@ -683,7 +572,7 @@ fn Shop.release(edit self, id: Str, kind: ReleaseKind) -> Release {
   shift_loads(edit @stages, job.route.shares, 1)
   @stages[job.route.stage()].queue += job.route.work_left
   proof ranking_misses_none(old self, @jobs, @stages)
-  tidy(edit @contenders, @jobs, @stages)
+  @priority.skip_to_contender(@jobs, @stages)
   Release { job: id, first_stage: @jobs[id].route.stage(), kind }
 }
 
@@ -725,7 +614,7 @@ pub fn Shop.finish_step(edit self, id: Str, stage: Str, step: Int? = none) -> ig
 }
 
 // Takes a released job from its current stage to its next.
-fn move_on(edit stages: Map<Text, Stage>, edit job: Job) {
+fn move_on(edit stages: Stages, edit job: Job) {
   require job.state == :released
   proved require not job.route.is_on_last_step()
   proved require every name, _ in job.route.shares { stages.has(name) }
@@ -808,11 +697,11 @@ fn Shop.remove(edit self, id: Str) {
   @booked -= job.route.work
   @jobs.swap_remove(id)
   proof ranking_misses_none(old self, @jobs, @stages)
-  tidy(edit @contenders, @jobs, @stages)
+  @priority.skip_to_contender(@jobs, @stages)
 }
 
 // Adds a job's shares to the stages' loads if sign is 1, and takes them off if it's -1.
-fn shift_loads(edit stages: Map<Text, Stage>, shares: Map<Text, Int>, sign: Int) {
+fn shift_loads(edit stages: Stages, shares: Map<Text, Int>, sign: Int) {
   proved require sign == 1 or sign == -1
   proved require every name, share in shares { stages.has(name) and 0 < share <= max_work }
   proved require every _, stage in stages { stage.is_in_range() }

@@ -18,12 +18,12 @@ test "stale entries don't pile up behind a priority job that stays" {
     shop.set_due("second", Moment.epoch() + (number % 3) * 1h)
     shop.add_job("passing", Moment.epoch(), steps)
     shop.cancel("passing")
-    expect shop.priority_job() == "first" and shop.contenders.size <= 4
+    expect shop.priority_job() == "first" and shop.priority.ranking.size_with_aside <= 4
   }
 
   for _ in 0..100 {
     shop.pause("second")
     shop.resume("second")
-    expect shop.priority_job() == "first" and shop.contenders.size <= 4
+    expect shop.priority_job() == "first" and shop.priority.ranking.size_with_aside <= 4
   }
 }
