@@ -6,7 +6,8 @@ pub module
 must not panic
 must terminate
 
-part priority, terms, lemmas, priority_lemmas
+part shop/stages, shop/jobs, shop/priority
+part terms, lemmas, priority_lemmas
 
 import ./ranking { Entry, Rank, Ranking }
 import ./refusal
@@ -64,20 +65,6 @@ pub data StageStatus {
   // released.
   reserved: Duration = 0s,
 }
-
-// Amounts of work are in microseconds, as they are in a Route.
-type Amount = Int where 0 <= it <= max_work
-
-type Stage { limit: Amount, feed_at: Amount?, load: Int = 0, queue: Int = 0 }
-
-type Job { due: Moment, arrival: Int, route: Route, state: JobState = :ready }
-
-// A job that's ready or paused is in the pool. Only one that's ready can be released.
-type JobState = ready | paused | released
-
-// Stages are found by name, and jobs by id.
-type Stages = Map<Text, Stage>
-type Jobs = Map<Text, Job>
 
 // The stages of a process, and the jobs that are waiting to enter it or are on their way through.
 pub type Shop {
@@ -146,214 +133,6 @@ pub fn Shop.new() -> Shop {
   claim result.priority.cutoff is none
 
   Shop { stages: Map(), jobs: Map(), arrivals: 0, booked: 0, priority: Priority {} }
-}
-
-// Adds a stage. An ordinary release may fill its load up to `limit`, and no further.
-//
-// The stage counts as idle while its queue is `feed_at` or less. Raise that to feed the stage
-// before it runs dry, or pass none if no job should ever be released early for it.
-pub fn Shop.add_stage(edit self, name: Str, limit: Duration, feed_at: Duration? = 0s)
-    fails Refusal {
-  claim if fails { identical(self, old self) }
-  claim succeeds == (not (old @stages).has(name) and limit >= 0s and (feed_at else 0s) >= 0s)
-  claim if succeeds {
-    @stages.get(name) is some(stage) and stage.limit == limit.micros() and stage.has_mark(feed_at)
-  }
-
-  claim if fails reason {
-    match reason {
-      :duplicate_stage(named) => named == name and @stages.has(name)
-      :negative_limit(named) => named == name and limit < 0s
-      :negative_feed_mark(named) => named == name and (feed_at else 0s) < 0s
-      else => false
-    }
-  }
-
-  claim @keeps_other_stages(old self, name)
-  claim identical(@jobs, old @jobs)
-
-  if @stages.has(name) { fail :duplicate_stage(name) }
-  if limit < 0s { fail :negative_limit(name) }
-  if feed_at is some(mark) and mark < 0s { fail :negative_feed_mark(name) }
-
-  // No job can have a new stage on its route, so the stage starts empty.
-  prove every job in @jobs.values() { job.load_on(name) == 0 and job.queued_at(name) == 0 }
-  @stages[name] = Stage { limit: limit.micros(), feed_at: feed_at?.micros() }
-  proof ranking_stands(old self, @jobs, @stages)
-}
-
-// Changes a stage's limit. No job is called back, so this may leave the stage over its new limit.
-pub fn Shop.set_limit(edit self, name: Str, limit: Duration) fails Refusal {
-  claim succeeds == ((old @stages).has(name) and limit >= 0s)
-  claim if succeeds {
-    @stages.get(name) is some(stage)
-      and stage.limit == limit.micros()
-      and stage.feed_at == (old @stages)[name].feed_at
-  }
-
-  claim if fails { identical(self, old self) }
-  claim if fails reason {
-    match reason {
-      :unknown_stage(named) => named == name and not @stages.has(name)
-      :negative_limit(named) => named == name and limit < 0s
-      else => false
-    }
-  }
-
-  claim @keeps_other_stages(old self, name)
-  claim identical(@jobs, old @jobs)
-
-  edit stage = @stages.get(name) else fail :unknown_stage(name)
-  if limit < 0s { fail :negative_limit(name) }
-  before = replace(edit stage.limit, limit.micros())
-  @priority.follow_limit(name, before, stage.limit, @jobs, @stages)
-}
-
-// Changes a stage's feed mark, which is as in `add_stage`. No job is released or called back.
-//
-// A mark of none and a limit of 0 close the stage, so that no job that visits it is released. Close
-// it by its mark first, and open it by its limit first, or a review in between could feed it.
-pub fn Shop.set_feed_at(edit self, name: Str, feed_at: Duration?) fails Refusal {
-  claim succeeds == ((old @stages).has(name) and (feed_at else 0s) >= 0s)
-  claim if succeeds {
-    @stages.get(name) is some(stage)
-      and stage.has_mark(feed_at)
-      and stage == Stage { ..(old @stages)[name], feed_at: stage.feed_at }
-  }
-
-  claim if fails { identical(self, old self) }
-  claim if fails reason {
-    match reason {
-      :unknown_stage(named) => named == name and not @stages.has(name)
-      :negative_feed_mark(named) => named == name and @stages.has(name) and (feed_at else 0s) < 0s
-      else => false
-    }
-  }
-
-  claim @keeps_other_stages(old self, name)
-  claim identical(@jobs, old @jobs)
-
-  edit stage = @stages.get(name) else fail :unknown_stage(name)
-  if feed_at is some(mark) and mark < 0s { fail :negative_feed_mark(name) }
-  stage.feed_at = feed_at?.micros()
-  proof ranking_stands(old self, @jobs, @stages)
-}
-
-fn Job.rank(self) -> Rank { (@due, @arrival) }
-
-// Puts a job in the pool. Its steps are done in order, and may visit a stage more than once.
-pub fn Shop.add_job(edit self, id: Str, due: Moment, take steps: List<Step>) fails Refusal {
-  claim if fails { identical(self, old self) }
-  claim succeeds
-    == (not (old @jobs).has(id)
-      and (old self).accepts(old steps)
-      and old @arrivals < Int.max_value())
-  claim if succeeds {
-    @jobs.get(id) is some(job)
-      and job.state != :released
-      and job.due == due
-      and job.route.steps == old steps
-      and @arrivals == old @arrivals + 1
-  }
-
-  claim if fails reason {
-    match reason {
-      :duplicate_job(named) => named == id and @jobs.has(id)
-      :too_many_jobs => @arrivals == Int.max_value()
-      else => @is_fault_of_steps(reason, old steps)
-    }
-  }
-
-  claim @keeps_other_jobs(old self, id)
-
-  if @jobs.has(id) { fail :duplicate_job(id) }
-  @check_steps(steps)
-  arrival = @arrivals
-
-  // At a job every nanosecond, the numbers would last for 292 years.
-  @arrivals = arrival.checked_add(1) else fail :too_many_jobs
-  job = Job { due, arrival, route: Route.new(steps) }
-  rank = job.rank()
-  @booked += job.route.work
-  @jobs[id] = job
-  @priority.enter(id, rank, @jobs, @stages)
-}
-
-fn Shop.check_steps(self, steps: [Step]) fails Refusal {
-  claim succeeds == @accepts(steps)
-  claim if fails reason { @is_fault_of_steps(reason, steps) }
-
-  if steps.is_empty() { fail :empty_route }
-  var booked = @booked
-  for step in steps {
-    if not @stages.has(step.stage) { fail :unknown_stage(step.stage) }
-    if step.work <= 0s { fail :no_work_at(step.stage) }
-    booked += step.work.micros()
-    if booked > max_work { fail :too_much_work }
-  }
-}
-
-// Changes a job's due date. Among jobs that are due together, it still ranks by when it was added.
-pub fn Shop.set_due(edit self, id: Str, due: Moment) fails Refusal {
-  claim if (old @jobs).get(id) is some(before) {
-    succeeds and identical(@jobs.get(id), some(Job { ..before, due }))
-  } else {
-    fails :unknown_job(named) and named == id and identical(self, old self)
-  }
-
-  claim @keeps_other_jobs(old self, id)
-
-  edit job = @jobs.get(id) else fail :unknown_job(id)
-  job.due = due
-  @priority.enter(id, job.rank(), @jobs, @stages)
-}
-
-// Keeps a waiting job from being released until it's resumed. It keeps its place in the pool,
-// but can't be the priority job, so it reserves no room.
-pub fn Shop.pause(edit self, id: Str) fails Refusal {
-  claim succeeds == ((old @jobs).get(id) is some(job) and job.state != :released)
-  claim if succeeds { @differs_only_by_state(old self, id, :paused) }
-  claim @pool() == (old self).pool() by { one_order(self, @pool(), (old self).pool()) }
-  claim if fails { identical(self, old self) }
-  claim if fails reason { @is_fault_of_pause(reason, id) }
-
-  @set_pool_state(id, :paused)
-}
-
-// Makes a waiting job like any other again, however many times it was paused.
-pub fn Shop.resume(edit self, id: Str) fails Refusal {
-  claim succeeds == ((old @jobs).get(id) is some(job) and job.state != :released)
-  claim if succeeds { @differs_only_by_state(old self, id, :ready) }
-  claim @pool() == (old self).pool() by { one_order(self, @pool(), (old self).pool()) }
-  claim if fails { identical(self, old self) }
-  claim if fails reason { @is_fault_of_pause(reason, id) }
-
-  @set_pool_state(id, :ready)
-}
-
-fn Shop.set_pool_state(edit self, id: Str, state: JobState) fails Refusal {
-  proved require state != :released
-
-  edit job = @jobs.get(id) else fail :unknown_job(id)
-  if job.state == :released { fail :already_released(id) }
-  if job.state == state { return }
-  job.state = state
-  if state == :ready {
-    @priority.enter(id, job.rank(), @jobs, @stages)
-  } else {
-    @priority.skip_to_contender(@jobs, @stages)
-  }
-}
-
-// Takes a job out of the shop. If it has been released, that frees the room that it still takes.
-pub fn Shop.cancel(edit self, id: Str) fails Refusal {
-  claim succeeds == (old @jobs).has(id) and not @jobs.has(id)
-  claim if fails { identical(self, old self) }
-  claim if fails reason { reason is :unknown_job(named) and named == id }
-  claim @keeps_other_jobs(old self, id)
-
-  if not @jobs.has(id) { fail :unknown_job(id) }
-  @remove(id)
 }
 
 // Goes through the pool, most urgent job first, and releases each job that fits. Any stage that's
@@ -545,17 +324,6 @@ fn Shop.reservation_against(self, id: Str) -> Reservation? {
   none
 }
 
-// This is negative if the stage is over its limit.
-fn Stage.room(self) -> Int {
-  proved require @is_in_range()
-
-  @limit - @load
-}
-
-fn Stage.is_full(self) -> Bool { @load >= @limit }
-
-fn Stage.is_idle(self) -> Bool { @feed_at is some(mark) and @queue <= mark }
-
 // Every release goes through here, and has to be the one that's next at that moment.
 fn Shop.release(edit self, id: Str, kind: ReleaseKind) -> Release {
   proved require @is_next(id, kind)
@@ -681,46 +449,6 @@ fn Shop.check_is_at(self, id: Str, stage: Str, step: Int?) fails Refusal {
   if job.route.stage() != stage { fail :job_is_at(job.route.stage()) }
   current = job.route.done + 1
   if step is some(number) and number != current { fail :job_is_on_step(current) }
-}
-
-// Forgets a job, and gives back whatever room it still takes.
-fn Shop.remove(edit self, id: Str) {
-  require @jobs.has(id)
-
-  proof totals_are_in_range(self)
-  job = @jobs[id]
-  if job.state == :released {
-    shift_loads(edit @stages, job.route.shares, -1)
-    @stages[job.route.stage()].queue -= job.route.work_left
-  }
-
-  @booked -= job.route.work
-  @jobs.swap_remove(id)
-  proof ranking_misses_none(old self, @jobs, @stages)
-  @priority.skip_to_contender(@jobs, @stages)
-}
-
-// Adds a job's shares to the stages' loads if sign is 1, and takes them off if it's -1.
-fn shift_loads(edit stages: Stages, shares: Map<Text, Int>, sign: Int) {
-  proved require sign == 1 or sign == -1
-  proved require every name, share in shares { stages.has(name) and 0 < share <= max_work }
-  proved require every _, stage in stages { stage.is_in_range() }
-  claim same_settings(stages, old stages)
-  claim every name, stage in stages {
-    (old stages).get(name) is some(before)
-      and stage.load == before.load + sign * (shares.get(name) else 0)
-      and stage.queue == before.queue
-  }
-
-  for name, share in shares {
-    invariant every other, stage in stages {
-      (old stages).get(other) is some(before)
-        and stage.load
-          == before.load + if _rest.has(other) { 0 } else { sign * (shares.get(other) else 0) }
-    }
-
-    stages[name].load += sign * share
-  }
 }
 
 // Returns none if there's no such job, as when it has finished.
