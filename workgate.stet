@@ -7,7 +7,8 @@ must not panic
 must terminate
 
 part shop/stages, shop/jobs, shop/priority, shop/review, shop/progress, shop/status
-part terms, lemmas, priority_lemmas
+part terms/rules, terms/review, terms/calls
+part proofs/bookkeeping, proofs/lemmas, proofs/priority_lemmas
 
 import ./ranking { Entry, Rank, Ranking }
 import ./refusal

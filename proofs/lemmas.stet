@@ -1,4 +1,4 @@
-// The lemmas that the proofs in workgate.stet use. None of this is compiled.
+// The lemmas that the proofs in shop/ use. None of this is compiled.
 
 part of workgate
 
