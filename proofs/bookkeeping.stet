@@ -63,11 +63,11 @@ spec fn Shop.lists_from(self, kind: ReleaseKind, ids: [Text], index: Int) -> Boo
 
 // No series of releases of this kind could let the job go.
 spec fn Shop.rules_out(self, kind: ReleaseKind, job: Job) -> Bool {
-  not @allows(kind, job) or (@gives_way(job) and @priority_stays(kind))
+  not @qualifies(kind, job, []) or (@gives_way(job, []) and @priority_stays(kind))
 }
 
 spec fn Shop.priority_stays(self, kind: ReleaseKind) -> Bool {
-  any id, job in @jobs { @is_priority(id) and not @allows(kind, job) }
+  any id, job in @jobs { @is_priority(id, []) and not @qualifies(kind, job, []) }
 }
 
 // How far a stage would be over its limit with its share added, or 0 for no stage.

@@ -6,11 +6,10 @@ part of workgate
 proof fn turns_keep_the_rules(start: Shop, releases: [Release], end: Shop) {
   require start.leads_to(releases, end)
   claim start.is_in_turn(releases) and released_exactly(releases, start.jobs, end.jobs)
-  claim every release in releases { start.allowed(release) }
+  claim every release in releases { start.is_accurate(release) }
   claim every name, stage in end.stages {
     start.stages.get(name) is some(before)
-      and stage.load - load_added(start.jobs, releases, :early, name)
-        <= max(before.load, before.limit)
+      and stage.load - start.load_from(early_ones(releases), name) <= max(before.load, before.limit)
   } by {
     turns_keep_a_limit(start, releases, name)
   }
@@ -21,9 +20,7 @@ proof fn turns_keep_a_limit(start: Shop, releases: [Release], name: Str) {
   require start.is_in_turn(releases) and start.stages.has(name)
 
   spec stage = start.stages[name]
-  claim stage.load
-      + start.load_from(releases, name)
-      - load_added(start.jobs, releases, :early, name)
+  claim stage.load + start.load_from(releases, name) - start.load_from(early_ones(releases), name)
     <= max(stage.load, stage.limit)
 
   if releases.last() is some(last) {
@@ -31,13 +28,13 @@ proof fn turns_keep_a_limit(start: Shop, releases: [Release], name: Str) {
     turns_keep_a_limit(start, earlier, name)
 
     // If the last release is an ordinary one, it had room on top of all the others.
-    prove start.is_next_after(earlier, last)
+    prove start.is_next(last.kind, last.job, earlier)
   }
 }
 
 // An early job meets this rule directly. An ordinary one had room for each step, and none is free.
 proof fn turn_avoids_full_stages(start: Shop, earlier: [Release], release: Release) {
-  require start.is_next_after(earlier, release)
+  require start.is_next(release.kind, release.job, earlier)
   claim start.avoids_full_stages(earlier, release)
 
   job = start.jobs[release.job]
@@ -47,7 +44,7 @@ proof fn turn_avoids_full_stages(start: Shop, earlier: [Release], release: Relea
 
 // A closed stage has no room for any step, is never idle, and is always full.
 proof fn closed_stays_closed(start: Shop, release: Release) {
-  require start.allowed(release)
+  require start.is_accurate(release)
   claim start.avoids_closed_stages(release)
 
   job = start.jobs[release.job]
@@ -78,9 +75,9 @@ proof fn early_overloads(start: Shop, releases: [Release], end: Shop, release: R
   prove start.is_in_turn(releases) and end.follows(start, releases)
 
   if releases.find(release) is some(at) and release.kind == :early {
-    prove start.is_next_after(releases[..at], release)
+    prove start.is_next(release.kind, release.job, releases[..at])
     job = start.jobs[release.job]
-    prove not start.allows_after(releases[..at], :ordinary, release.job)
+    prove not start.qualifies(:ordinary, start.jobs[release.job], releases[..at])
     prove releases == releases[..at] + [release] + releases[at + 1..]
     prove every name: Text {
       start.load_from(releases, name)
@@ -109,30 +106,30 @@ proof fn nobody_jumps(start: Shop, releases: [Release], end: Shop, release: Rele
       not end.jumps_ahead(start, end.jobs[release.job], waiting, release.kind)
     } by {
       if end.jumps_ahead(start, end.jobs[release.job], waiting, release.kind) {
-        rival_was_allowed(start, releases, end, at, id)
+        rival_qualified(start, releases, end, at, id)
         rival_gave_no_way(start, releases, end, at, id)
       }
     }
   }
 }
 
-proof fn rival_was_allowed(start: Shop, releases: [Release], end: Shop, at: Int, id: Str) {
+proof fn rival_qualified(start: Shop, releases: [Release], end: Shop, at: Int, id: Str) {
   require end.follows(start, releases) and 0 <= at < releases.size
 
   spec release = releases[at]
 
-  require start.allows_after(releases[..at], release.kind, release.job)
+  require start.may_go(release.kind, release.job, releases[..at])
   require end.jobs.has(id) and end.jobs.has(release.job)
   require end.jumps_ahead(start, end.jobs[release.job], end.jobs[id], release.kind)
 
-  claim start.allows_after(releases[..at], release.kind, id)
-  claim identical(start.jobs.get(id), end.jobs.get(id))
+  claim identical(start.jobs.get(id), end.jobs.get(id)) and not is_among(id, releases[..at])
+  claim start.qualifies(release.kind, start.jobs[id], releases[..at])
   claim start.jobs[id].outranks(start.jobs[release.job])
 
   // A stage that isn't full at the end wasn't full at this turn either.
   prefix_adds_less(start, releases, at)
   prove identical(start.jobs.get(id), end.jobs.get(id))
-  prove releases[..at].count(other => other.job == id) == 0
+  prove not is_among(id, releases[..at])
   prove every name, _ in start.stages { end.stages.has(name) }
 }
 
@@ -151,11 +148,11 @@ proof fn prefix_adds_less(start: Shop, releases: [Release], at: Int) {
 }
 
 // But for giving way, making a release never makes another possible.
-proof fn nothing_newly_allowed(start: Shop, releases: [Release], end: Shop, kind: ReleaseKind) {
+proof fn none_newly_qualifies(start: Shop, releases: [Release], end: Shop, kind: ReleaseKind) {
   require start.leads_to(releases, end)
   claim every id, job in end.jobs {
-    if end.allows(kind, job) {
-      identical(start.jobs.get(id), some(job)) and start.allows(kind, job)
+    if end.qualifies(kind, job, []) {
+      identical(start.jobs.get(id), some(job)) and start.qualifies(kind, job, [])
     }
   }
 
@@ -165,7 +162,7 @@ proof fn nothing_newly_allowed(start: Shop, releases: [Release], end: Shop, kind
 
 // Releasing the job that's next makes a list of one that's in turn.
 proof fn one_turn(start: Shop, release: Release, end: Shop) {
-  require start.is_next(release.job, release.kind)
+  require start.is_next(release.kind, release.job, [])
 
   spec job = start.jobs[release.job]
 
@@ -181,13 +178,7 @@ proof fn one_turn(start: Shop, release: Release, end: Shop) {
 
   claim start.leads_to([release], end)
 
-  prove every _, rival in start.jobs {
-    start.gives_way_after([], rival) == start.gives_way(rival)
-  } by {
-    giving_way_now(start, rival)
-  }
-
-  prove start.is_next_after([], release)
+  prove start.is_next(release.kind, release.job, [])
   prove start.is_in_turn([release])
   prove released_exactly([release], start.jobs, end.jobs)
   prove end.follows(start, [release])
@@ -221,7 +212,7 @@ proof fn order_carries_on(start: Shop, earlier: [Release], now: Shop, later: [Re
   claim start.is_in_turn(earlier + later)
 
   prove every at, release in earlier + later {
-    start.is_next_after((earlier + later)[..at], release)
+    start.is_next(release.kind, release.job, (earlier + later)[..at])
   } by {
     if at >= earlier.size {
       next_carries_on(start, earlier, now, later[..at - earlier.size], release)
@@ -236,18 +227,17 @@ proof fn next_carries_on(
   later: [Release],
   release: Release,
 ) {
-  require now.follows(start, earlier) and now.is_next_after(later, release)
-  claim start.is_next_after(earlier + later, release)
+  require now.follows(start, earlier) and now.is_next(release.kind, release.job, later)
+  claim start.is_next(release.kind, release.job, earlier + later)
 
   prove every id: Text {
-    start.lets_go_after(earlier + later, release.kind, id)
-      == now.lets_go_after(later, release.kind, id)
+    start.may_go(release.kind, id, earlier + later) == now.may_go(release.kind, id, later)
   } by {
     rule_carries_on(start, earlier, now, later, release.kind, id)
   }
 
   prove every id: Text {
-    start.lets_go_after(earlier + later, :ordinary, id) == now.lets_go_after(later, :ordinary, id)
+    start.may_go(:ordinary, id, earlier + later) == now.may_go(:ordinary, id, later)
   } by {
     rule_carries_on(start, earlier, now, later, :ordinary, id)
   }
@@ -262,7 +252,7 @@ proof fn rule_carries_on(
   id: Str,
 ) {
   require now.follows(start, earlier)
-  claim start.lets_go_after(earlier + later, kind, id) == now.lets_go_after(later, kind, id)
+  claim start.may_go(kind, id, earlier + later) == now.may_go(kind, id, later)
 
   prove every name: Text {
     start.load_from(earlier + later, name)
@@ -274,11 +264,11 @@ proof fn rule_carries_on(
   }
 
   prove every name, _ in start.stages { now.stages.has(name) }
-  prove start.allows_after(earlier + later, kind, id) == now.allows_after(later, kind, id)
 
-  if now.allows_after(later, kind, id) {
+  if start.jobs.get(id) is some(job) and not is_among(id, earlier) {
     prove identical(start.jobs.get(id), now.jobs.get(id))
-    giving_way_carries_on(start, earlier, now, later, now.jobs[id])
+    prove start.qualifies(kind, job, earlier + later) == now.qualifies(kind, job, later)
+    giving_way_carries_on(start, earlier, now, later, job)
   }
 }
 

@@ -40,10 +40,10 @@ proof fn ranking_misses_none(before: Shop, jobs: Jobs, stages: Stages) {
 
 proof fn next_or_ruled_out(shop: Shop, kind: ReleaseKind, ids: [Text], index: Int) {
   require shop.lists_from(kind, ids, index) and 0 <= index < ids.size
-  require kind == :ordinary or shop.lets_none_go(:ordinary)
-  claim shop.jobs.get(ids[index]) is some(job)
-    and if shop.lets_go(kind, job) {
-      shop.is_next(ids[index], kind)
+  require kind == :ordinary or shop.none_may_go(:ordinary, [])
+  claim shop.jobs.has(ids[index])
+    and if shop.may_go(kind, ids[index], []) {
+      shop.is_next(kind, ids[index], [])
     } else {
       shop.lists_from(kind, ids, index + 1)
     }
@@ -54,7 +54,7 @@ proof fn next_or_ruled_out(shop: Shop, kind: ReleaseKind, ids: [Text], index: In
 proof fn rest_stay_listed(start: Shop, release: Release, end: Shop, ids: [Text], index: Int) {
   require start.lists_from(release.kind, ids, index) and 0 <= index < ids.size
   require ids[index] == release.job and start.leads_to([release], end)
-  require start.is_next(release.job, release.kind)
+  require start.is_next(release.kind, release.job, [])
   claim end.lists_from(release.kind, ids, index + 1)
 
   stays_ruled_out(start, release, end)
@@ -64,7 +64,7 @@ proof fn rest_stay_listed(start: Shop, release: Release, end: Shop, ids: [Text],
 
 proof fn none_left(shop: Shop, kind: ReleaseKind, ids: [Text]) {
   require shop.lists_from(kind, ids, ids.size)
-  claim shop.lets_none_go(kind)
+  claim shop.none_may_go(kind, [])
 }
 
 // Of jobs that are listed in order and aren't ruled out, the first has no rival. If it gives way,
@@ -74,23 +74,23 @@ proof fn head_has_no_rival(shop: Shop, kind: ReleaseKind, ids: [Text]) {
   require every id, job in shop.jobs { shop.rules_out(kind, job) or ids.has(id) }
 
   spec head = shop.jobs[ids[0]]
-  claim every _, rival in shop.jobs { not (shop.lets_go(kind, rival) and rival.outranks(head)) }
-  claim shop.lets_go(kind, head) or shop.rules_out(kind, head)
+  claim every id, rival in shop.jobs { not (shop.may_go(kind, id, []) and rival.outranks(head)) }
+  claim shop.may_go(kind, ids[0], []) or shop.rules_out(kind, head)
 
   prove every id, rival in shop.jobs {
     if rival.outranks(head) { not ids.has(id) }
   }
 
   prove every id, priority in shop.jobs {
-    if shop.gives_way_to(id, head) { shop.priority_stays(kind) }
+    if shop.gives_way_to(id, head, []) { shop.priority_stays(kind) }
   } by {
     prove shop.rules_out(kind, priority)
   }
 }
 
 proof fn priority_gives_no_way(shop: Shop, id: Str) {
-  require shop.is_priority(id)
-  claim not shop.gives_way(shop.jobs[id])
+  require shop.is_priority(id, [])
+  claim not shop.gives_way(shop.jobs[id], [])
 }
 
 // A release changes whether a job may reserve room only by taking it out of the pool.
@@ -101,8 +101,7 @@ proof fn reservers_carry_on(start: Shop, releases: [Release], end: Shop) {
     end.jobs.get(id) is some(after)
       and after.due == job.due
       and after.arrival == job.arrival
-      and end.may_reserve(after)
-        == (start.may_reserve(job) and releases.count(release => release.job == id) == 0)
+      and end.may_reserve(after) == (start.may_reserve(job) and not is_among(id, releases))
   }
 
   prove every name: Text { start.stages.has(name) == end.stages.has(name) }
@@ -110,31 +109,31 @@ proof fn reservers_carry_on(start: Shop, releases: [Release], end: Shop) {
 
 // The priority job keeps its place for as long as it waits.
 proof fn keeps_priority(start: Shop, releases: [Release], end: Shop, id: Str) {
-  require end.follows(start, releases) and start.is_priority(id)
-  require releases.count(release => release.job == id) == 0
-  claim end.is_priority(id) and identical(end.jobs.get(id), start.jobs.get(id))
+  require end.follows(start, releases) and start.is_priority(id, [])
+  require not is_among(id, releases)
+  claim end.is_priority(id, []) and identical(end.jobs.get(id), start.jobs.get(id))
 
   reservers_carry_on(start, releases, end)
 }
 
 // A job gives way until the priority job is released, and then it has no room.
 proof fn room_stays_taken(start: Shop, releases: [Release], end: Shop, id: Str, job: Job) {
-  require end.follows(start, releases) and start.gives_way_to(id, job)
-  claim if releases.count(release => release.job == id) == 0 {
-    end.gives_way(job)
+  require end.follows(start, releases) and start.gives_way_to(id, job, [])
+  claim if not is_among(id, releases) {
+    end.gives_way(job, [])
   } else {
-    not end.allows(:ordinary, job)
+    not end.qualifies(:ordinary, job, [])
   }
 
   priority = start.jobs[id]
   prove every name, _ in start.stages { end.stages.has(name) }
-  if releases.count(release => release.job == id) == 0 {
+  if not is_among(id, releases) {
     keeps_priority(start, releases, end, id)
     prove every name, _ in start.stages {
-      if start.clash_at(job, priority, name) { end.clash_at(job, priority, name) }
+      if start.clash_at(job, priority, name, []) { end.clash_at(job, priority, name, []) }
     }
 
-    prove end.gives_way_to(id, job)
+    prove end.gives_way_to(id, job, [])
   } else {
     prove every name, _ in start.stages {
       start.load_from(releases, name) >= priority.contribution(name)
@@ -145,7 +144,7 @@ proof fn room_stays_taken(start: Shop, releases: [Release], end: Shop, id: Str, 
 }
 
 proof fn adds_its_share(start: Shop, releases: [Release], id: Str, name: Str) {
-  require start.jobs.has(id) and releases.count(release => release.job == id) > 0
+  require start.jobs.has(id) and is_among(id, releases)
   claim start.load_from(releases, name) >= start.jobs[id].contribution(name)
 
   if releases.last() is some(last) and last.job != id {
@@ -156,21 +155,21 @@ proof fn adds_its_share(start: Shop, releases: [Release], id: Str, name: Str) {
 // So no release makes an ordinary one possible, even if it ends a reservation.
 proof fn no_new_ordinary(start: Shop, releases: [Release], end: Shop) {
   require start.leads_to(releases, end)
-  claim if start.lets_none_go(:ordinary) { end.lets_none_go(:ordinary) }
+  claim if start.none_may_go(:ordinary, []) { end.none_may_go(:ordinary, []) }
 
-  nothing_newly_allowed(start, releases, end, :ordinary)
-  prove every _, job in end.jobs {
-    if end.lets_go(:ordinary, job) { not start.gives_way(job) }
+  none_newly_qualifies(start, releases, end, :ordinary)
+  prove every other, job in end.jobs {
+    if end.may_go(:ordinary, other, []) { not start.gives_way(job, []) }
   } by {
-    prove every id, _ in start.jobs { not start.gives_way_to(id, job) } by {
-      if start.gives_way_to(id, job) { room_stays_taken(start, releases, end, id, job) }
+    prove every id, _ in start.jobs { not start.gives_way_to(id, job, []) } by {
+      if start.gives_way_to(id, job, []) { room_stays_taken(start, releases, end, id, job) }
     }
   }
 }
 
 proof fn stays_ruled_out(start: Shop, release: Release, end: Shop) {
   require start.leads_to([release], end)
-  require start.jobs.has(release.job) and start.allows(release.kind, start.jobs[release.job])
+  require start.jobs.has(release.job) and start.qualifies(release.kind, start.jobs[release.job], [])
   claim every id, job in end.jobs {
     end.rules_out(release.kind, job)
       or (id != release.job
@@ -180,17 +179,17 @@ proof fn stays_ruled_out(start: Shop, release: Release, end: Shop) {
 
   prove end.follows(start, [release])
 
-  nothing_newly_allowed(start, [release], end, release.kind)
+  none_newly_qualifies(start, [release], end, release.kind)
   prove every id, priority in start.jobs {
-    if start.is_priority(id) and not start.allows(release.kind, priority) {
+    if start.is_priority(id, []) and not start.qualifies(release.kind, priority, []) {
       end.priority_stays(release.kind) and every _, job in end.jobs {
-        if start.gives_way(job) { end.gives_way(job) }
+        if start.gives_way(job, []) { end.gives_way(job, []) }
       }
     }
   } by {
     keeps_priority(start, [release], end, id)
     prove every _, job in end.jobs {
-      if start.gives_way(job) { end.gives_way(job) }
+      if start.gives_way(job, []) { end.gives_way(job, []) }
     } by {
       gives_way_to_priority(start, id, job)
       room_stays_taken(start, [release], end, id, job)
@@ -200,16 +199,8 @@ proof fn stays_ruled_out(start: Shop, release: Release, end: Shop) {
 
 // There's one priority job at most.
 proof fn gives_way_to_priority(shop: Shop, id: Str, job: Job) {
-  require shop.is_priority(id)
-  claim shop.gives_way(job) == shop.gives_way_to(id, job)
-}
-
-proof fn giving_way_now(shop: Shop, job: Job) {
-  claim shop.gives_way_after([], job) == shop.gives_way(job)
-
-  prove every id, _ in shop.jobs {
-    shop.gives_way_to_after([], id, job) == shop.gives_way_to(id, job)
-  }
+  require shop.is_priority(id, [])
+  claim shop.gives_way(job, []) == shop.gives_way_to(id, job, [])
 }
 
 proof fn giving_way_carries_on(
@@ -220,15 +211,15 @@ proof fn giving_way_carries_on(
   job: Job,
 ) {
   require now.follows(start, earlier)
-  claim start.gives_way_after(earlier + later, job) == now.gives_way_after(later, job)
+  claim start.gives_way(job, earlier + later) == now.gives_way(job, later)
 
   overtaking_carries_on(start, earlier, now, later, job)
   prove every id: Text { start.jobs.has(id) == now.jobs.has(id) }
   prove every id: Text {
-    start.gives_way_to_after(earlier + later, id, job) == now.gives_way_to_after(later, id, job)
+    start.gives_way_to(id, job, earlier + later) == now.gives_way_to(id, job, later)
   } by {
     priority_carries_on(start, earlier, now, later, id)
-    if now.is_priority_after(later, id) {
+    if now.is_priority(id, later) {
       prove identical(start.jobs.get(id), now.jobs.get(id))
       prove every name: Text {
         start.stages.has(name) == now.stages.has(name)
@@ -249,7 +240,7 @@ proof fn overtaking_carries_on(
   job: Job,
 ) {
   require now.follows(start, earlier)
-  claim start.may_overtake_after(earlier + later, job) == now.may_overtake_after(later, job)
+  claim start.may_overtake(job, earlier + later) == now.may_overtake(job, later)
 
   additions_carry_on(start, earlier, now, later, job.route.steps[0].stage)
 }
@@ -262,7 +253,7 @@ proof fn priority_carries_on(
   id: Str,
 ) {
   require now.follows(start, earlier)
-  claim start.is_priority_after(earlier + later, id) == now.is_priority_after(later, id)
+  claim start.is_priority(id, earlier + later) == now.is_priority(id, later)
 
   reservers_carry_on(start, earlier, now)
 }
@@ -277,17 +268,15 @@ proof fn rival_gave_no_way(start: Shop, releases: [Release], end: Shop, at: Int,
   require end.jobs.has(id) and end.jobs.has(release.job)
   require end.jumps_ahead(start, end.jobs[release.job], end.jobs[id], release.kind)
 
-  claim not start.gives_way_after(releases[..at], end.jobs[id])
+  claim not start.gives_way(end.jobs[id], releases[..at])
 
   job = start.jobs[release.job]
   rival = end.jobs[id]
-  prove every other, _ in start.jobs {
-    not start.gives_way_to_after(releases[..at], other, rival)
-  } by {
-    if start.gives_way_to_after(releases[..at], other, rival) {
+  prove every other, _ in start.jobs { not start.gives_way_to(other, rival, releases[..at]) } by {
+    if start.gives_way_to(other, rival, releases[..at]) {
       if release.kind == :ordinary {
         prove every name: Text { rival.contribution(name) <= job.contribution(name) }
-        prove start.gives_way_after(releases[..at], job)
+        prove start.gives_way(job, releases[..at])
       } else {
         passed_over_for_good(start, releases, at, other)
         gives_way_at_the_end(start, releases, end, at, other, rival)
@@ -299,17 +288,17 @@ proof fn rival_gave_no_way(start: Shop, releases: [Release], end: Shop, at: Int,
 // A priority job that's passed over for an early release doesn't leave later in the review.
 proof fn passed_over_for_good(start: Shop, releases: [Release], at: Int, id: Str) {
   require start.is_in_turn(releases) and 0 <= at < releases.size and releases[at].kind == :early
-  require start.is_priority_after(releases[..at], id)
+  require start.is_priority(id, releases[..at])
   require start.jobs.get(releases[at].job) is some(job) and start.jobs[id].outranks(job)
-  claim releases.count(release => release.job == id) == 0
+  claim not is_among(id, releases)
 
   earlier = releases[..at]
 
-  prove not start.gives_way_after(earlier, start.jobs[id])
-  prove not start.allows_after(earlier, :ordinary, id)
-    and not start.allows_after(earlier, :early, id)
+  prove not start.gives_way(start.jobs[id], earlier)
+  prove not start.qualifies(:ordinary, start.jobs[id], earlier)
+    and not start.qualifies(:early, start.jobs[id], earlier)
   prove every later in at..releases.size { releases[later].job != id } by {
-    prove start.is_next_after(releases[..later], releases[later])
+    prove start.is_next(releases[later].kind, releases[later].job, releases[..later])
     prefix_adds_less(start, releases[..later], at)
   }
 }
@@ -323,26 +312,26 @@ proof fn gives_way_at_the_end(
   job: Job,
 ) {
   require end.follows(start, releases) and 0 <= at <= releases.size
-  require start.gives_way_to_after(releases[..at], id, job)
-  require releases.count(release => release.job == id) == 0
-  claim end.gives_way(job)
+  require start.gives_way_to(id, job, releases[..at])
+  require not is_among(id, releases)
+  claim end.gives_way(job, [])
 
   prefix_adds_less(start, releases, at)
   reservers_carry_on(start, releases, end)
   prove identical(end.jobs.get(id), start.jobs.get(id))
-  prove end.is_priority(id)
+  prove end.is_priority(id, [])
   prove every name, _ in start.stages { end.stages.has(name) }
-  prove end.gives_way_to(id, job)
+  prove end.gives_way_to(id, job, [])
 }
 
 // The job didn't give way, and no step is free, so both contribute wherever both visit.
 proof fn turn_spares_priority(start: Shop, earlier: [Release], release: Release) {
-  require start.is_next_after(earlier, release)
+  require start.is_next(release.kind, release.job, earlier)
   claim start.spares_priority(earlier, release)
 
   job = start.jobs[release.job]
-  prove not start.gives_way_after(earlier, job)
-  prove every id, _ in start.jobs { not start.gives_way_to_after(earlier, id, job) }
+  prove not start.gives_way(job, earlier)
+  prove every id, _ in start.jobs { not start.gives_way_to(id, job, earlier) }
   prove every name: Text {
     start.load_from(earlier + [release], name)
       == start.load_from(earlier, name) + job.contribution(name)
@@ -359,8 +348,8 @@ proof fn turn_spares_priority(start: Shop, earlier: [Release], release: Release)
 
 // Every stage is empty, so the priority job fits, and any more urgent job is too large to.
 proof fn priority_goes_first(start: Shop, releases: [Release], end: Shop, id: Str) {
-  require start.leads_to(releases, end) and end.lets_none_go(:ordinary)
-  require start.is_priority(id) and start.has_none_out()
+  require start.leads_to(releases, end) and end.none_may_go(:ordinary, [])
+  require start.is_priority(id, []) and start.has_none_out()
   claim releases.first() is some(first) and first.job == id and first.kind == :ordinary
 
   prove start.is_in_turn(releases) and end.follows(start, releases)
@@ -369,13 +358,15 @@ proof fn priority_goes_first(start: Shop, releases: [Release], end: Shop, id: St
     prove every job in start.jobs.values() { job.load_on(name) == 0 }
   }
 
-  prove every _, job in start.jobs { start.allows(:ordinary, job) == job.contends(start.stages) }
+  prove every _, job in start.jobs {
+    start.qualifies(:ordinary, job, []) == job.contends(start.stages)
+  }
 
   if releases.first() is some(first) {
-    prove start.is_next_after(releases[..0], first)
+    prove start.is_next(first.kind, first.job, releases[..0])
     priority_gives_no_way(start, id)
-    prove start.lets_go_after([], :ordinary, id)
-    prove start.allows(:ordinary, start.jobs[first.job])
+    prove start.may_go(:ordinary, id, [])
+    prove start.qualifies(:ordinary, start.jobs[first.job], [])
   } else {
     keeps_priority(start, releases, end, id)
     priority_gives_no_way(end, id)

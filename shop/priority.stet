@@ -37,9 +37,9 @@ pub fn Shop.cutoff(self) -> Moment? {
 // That leaves out a job that's paused or is larger than a stage's whole limit, since it couldn't
 // use the room that it reserved.
 pub fn Shop.priority_job(self) -> Text? {
-  claim if result is some(id) { @is_priority(id) }
+  claim if result is some(id) { @is_priority(id, earlier: []) }
   claim every id: Text {
-    if @is_priority(id) { result == id }
+    if @is_priority(id, earlier: []) { result == id }
   }
 
   // Nobody is kept waiting for a job that's paused.

@@ -11,18 +11,19 @@ pub fn Shop.review(edit self) -> List<Release> {
   // Apart from what the early releases add, no stage is pushed over its limit, or further over it.
   claim every name, stage in @stages {
     (old @stages).get(name) is some(before)
-      and stage.load - load_added(old @jobs, result, :early, name) <= max(before.load, before.limit)
+      and stage.load - (old self).load_from(early_ones(result), name)
+        <= max(before.load, before.limit)
   }
 
   // Each job met the rule for its kind of release, and any job that's left and meets either rule
   // gives way.
-  claim every release in result { (old self).allowed(release) }
-  claim @lets_none_go(:ordinary) and @lets_none_go(:early)
+  claim every release in result { (old self).is_accurate(release) }
+  claim @none_may_go(:ordinary, earlier: []) and @none_may_go(:early, earlier: [])
 
   claim released_exactly(result, old @jobs, @jobs)
 
   // No job is released while it's paused.
-  claim every release in result { not (old @jobs)[release.job].state == :paused }
+  claim every release in result { (old @jobs)[release.job].state != :paused }
 
   // Each release in the list is the one that was next, given those that are listed before it.
   claim (old self).is_in_turn(result)
@@ -40,7 +41,7 @@ pub fn Shop.review(edit self) -> List<Release> {
 
   // Reserving never stalls the shop: if nothing is out, the priority job is the first to go.
   claim every id, _ in old @jobs {
-    if (old self).is_priority(id) and (old self).has_none_out() {
+    if (old self).is_priority(id, earlier: []) and (old self).has_none_out() {
       result.first() is some(first) and first.job == id and first.kind == :ordinary
     }
   } by {
@@ -85,9 +86,9 @@ pub fn Shop.review(edit self) -> List<Release> {
 }
 
 fn Shop.release_all(edit self, kind: ReleaseKind) -> List<Release> {
-  proved require kind == :ordinary or @lets_none_go(:ordinary)
+  proved require kind == :ordinary or @none_may_go(:ordinary, earlier: [])
   claim (old self).leads_to(result, self)
-  claim @lets_none_go(kind) and @lets_none_go(:ordinary)
+  claim @none_may_go(kind, earlier: []) and @none_may_go(:ordinary, earlier: [])
 
   candidates = @candidates(kind)
   var releases = List<Release>()
@@ -96,13 +97,13 @@ fn Shop.release_all(edit self, kind: ReleaseKind) -> List<Release> {
     invariant (old self).leads_to(releases, self)
 
     // A job that fits but gives way has no room left once the priority job has gone early.
-    invariant kind == :ordinary or @lets_none_go(:ordinary)
+    invariant kind == :ordinary or @none_may_go(:ordinary, earlier: [])
 
     // One pass is enough, since a job that's been passed over stays ruled out.
     invariant @lists_from(kind, candidates, index)
 
     proof next_or_ruled_out(self, kind, candidates, index)
-    if not @may_release(id, kind) or @reservation_against(id) is not none { continue }
+    if not @meets_rule(id, kind) or @reservation_against(id) is not none { continue }
     spec before = self
     release = @release(id, kind)
     proof turns_join(old self, releases, before, [release], self)
@@ -129,7 +130,7 @@ fn Shop.candidates(self, kind: ReleaseKind) -> List<Text> {
       _rest.has(other) or @rules_out(kind, job) or ids.has(other)
     }
 
-    if not @may_release(id, kind) { continue }
+    if not @meets_rule(id, kind) { continue }
     if not is_reserved or @reservation_against(id) is none { ids.push(id) }
   }
 
@@ -140,12 +141,12 @@ fn Shop.priority_must_wait(self, kind: ReleaseKind) -> Bool {
   claim if result { @priority_stays(kind) }
 
   id = @priority_job() else return false
-  not @may_release(id, kind)
+  not @meets_rule(id, kind)
 }
 
-fn Shop.may_release(self, id: Str, kind: ReleaseKind) -> Bool {
+fn Shop.meets_rule(self, id: Str, kind: ReleaseKind) -> Bool {
   proved require @jobs.has(id)
-  claim result == @allows(kind, @jobs[id])
+  claim result == @qualifies(kind, @jobs[id], earlier: [])
 
   proof totals_are_in_range(self)
   job = @jobs[id]
@@ -161,7 +162,7 @@ fn Shop.may_release(self, id: Str, kind: ReleaseKind) -> Bool {
 // Where a waiting job first gives way to the priority job, or none if it doesn't.
 fn Shop.reservation_against(self, id: Str) -> Reservation? {
   proved require @jobs.get(id) is some(waiting) and waiting.state != :released
-  claim (result is not none) == @gives_way(@jobs[id])
+  claim (result is not none) == @gives_way(@jobs[id], earlier: [])
   claim if result is some(reservation) { @first_gives_way_at(reservation, @jobs[id]) }
 
   priority_id = try @priority_job()
@@ -175,16 +176,18 @@ fn Shop.reservation_against(self, id: Str) -> Reservation? {
   proof totals_are_in_range(self)
   proof route.every_step_counts(job.route)
   for at, step in job.route.steps {
-    invariant every earlier in job.route.steps[..at] { not @clash_at(job, priority, earlier.stage) }
+    invariant every passed in job.route.steps[..at] {
+      not @clash_at(job, priority, passed.stage, earlier: [])
+    }
 
     reserved = priority.route.shares.get(step.stage) else continue
     if reserved + job.route.shares[step.stage] > @stages[step.stage].room() {
-      prove @clash_at(job, priority, step.stage)
+      prove @clash_at(job, priority, step.stage, earlier: [])
       return Reservation { job: priority_id, stage: step.stage }
     }
   }
 
-  prove every name, _ in @stages { not @clash_at(job, priority, name) } by {
+  prove every name, _ in @stages { not @clash_at(job, priority, name, earlier: []) } by {
     route.only_steps_count(job.route.steps, job.route.done, name)
   }
 
@@ -193,7 +196,7 @@ fn Shop.reservation_against(self, id: Str) -> Reservation? {
 
 // Every release goes through here, and has to be the one that's next at that moment.
 fn Shop.release(edit self, id: Str, kind: ReleaseKind) -> Release {
-  proved require @is_next(id, kind)
+  proved require @is_next(kind, id, earlier: [])
   spec released = (old @jobs)[id]
 
   claim result.job == id and result.kind == kind

@@ -7,8 +7,9 @@ pub fn Shop.job(self, id: Str) -> JobStatus? {
   claim (result is not none) == @jobs.has(id)
   claim if result is some(status) and @jobs.get(id) is some(job) {
     match status {
-      :fits => @lets_go(:ordinary, job)
-      :gives_way(reservation) => @allows(:ordinary, job) and @first_gives_way_at(reservation, job)
+      :fits => @may_go(:ordinary, id, earlier: [])
+      :gives_way(reservation) =>
+        @qualifies(:ordinary, job, earlier: []) and @first_gives_way_at(reservation, job)
       :blocked(bottleneck) => job.state == :ready and @is_bottleneck(bottleneck, job)
       :paused => job.state == :paused
       :at(stage) => job.is_at(stage)
@@ -66,9 +67,9 @@ pub fn Shop.stage(self, name: Str) -> StageStatus? {
       and status.load.micros() == @jobs.values().sum(job => job.load_on(name))
       and status.queue.micros() == @jobs.values().sum(job => job.queued_at(name))
       and every id, job in @jobs {
-        if @is_priority(id) { status.reserved.micros() == job.contribution(name) }
+        if @is_priority(id, earlier: []) { status.reserved.micros() == job.contribution(name) }
       }
-      and (status.reserved == 0s or any id, _ in @jobs { @is_priority(id) })
+      and (status.reserved == 0s or any id, _ in @jobs { @is_priority(id, earlier: []) })
   }
 
   proof totals_are_in_range(self)

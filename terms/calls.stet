@@ -62,12 +62,16 @@ spec fn Shop.is_bottleneck(self, bottleneck: Bottleneck, job: Job) -> Bool {
 // This names the priority job, and the first stage on the job's route where it gives way to that.
 spec fn Shop.first_gives_way_at(self, reservation: Reservation, job: Job) -> Bool {
   priority = @jobs.get(reservation.job) else return false
-  if @may_overtake(job) { return false }
-  @is_priority(reservation.job) and priority.outranks(job) and any at, step in job.route.steps {
-    step.stage == reservation.stage
-      and @clash_at(job, priority, step.stage)
-      and every earlier in job.route.steps[..at] { not @clash_at(job, priority, earlier.stage) }
-  }
+  if @may_overtake(job, earlier: []) { return false }
+  @is_priority(reservation.job, earlier: [])
+    and priority.outranks(job)
+    and any at, step in job.route.steps {
+      step.stage == reservation.stage
+        and @clash_at(job, priority, step.stage, earlier: [])
+        and every passed in job.route.steps[..at] {
+          not @clash_at(job, priority, passed.stage, earlier: [])
+        }
+    }
 }
 
 // Each of these jobs is more urgent than all that come after it, so none is listed twice.

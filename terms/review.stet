@@ -17,19 +17,16 @@ spec fn released_exactly(releases: [Release], before: Jobs, after: Jobs) -> Bool
   }
 }
 
-// What the releases of one kind add to a stage's load.
-spec fn load_added(jobs: Jobs, releases: [Release], kind: ReleaseKind, stage: Str) -> Int {
-  releases.sum(release => if release.kind == kind and jobs.get(release.job) is some(job) {
-    job.contribution(stage)
-  } else {
-    0
-  })
+spec fn early_ones(releases: [Release]) -> [Release] {
+  releases.filter(release => release.kind == :early)
 }
 
-spec fn Shop.allowed(self, release: Release) -> Bool {
+// What the release says is true: its job qualifies for that kind of release, and starts at that
+// stage.
+spec fn Shop.is_accurate(self, release: Release) -> Bool {
   @jobs.get(release.job) is some(job)
-    and @allows(release.kind, job)
-    and release.first_stage == job.route.steps[0].stage
+    and @qualifies(release.kind, job, earlier: [])
+    and @names_first_stage(release)
 }
 
 // Once the earlier releases are made, each step after this job's first is at a stage with room.
@@ -51,8 +48,8 @@ spec fn Shop.avoids_closed_stages(self, release: Release) -> Bool {
 // has room at each stage that both visit, unless the job was overdue and its first stage idle.
 spec fn Shop.spares_priority(self, earlier: [Release], release: Release) -> Bool {
   @jobs.get(release.job) is some(job) and every id, priority in @jobs {
-    if @is_priority_after(earlier, id) and priority.outranks(job) {
-      @may_overtake_after(earlier, job) or every name, stage in @stages {
+    if @is_priority(id, earlier) and priority.outranks(job) {
+      @may_overtake(job, earlier) or every name, stage in @stages {
         if job.visits(name) and priority.visits(name) {
           stage.load + @load_from(earlier + [release], name) + priority.contribution(name)
             <= stage.limit
@@ -67,7 +64,9 @@ spec fn Job.visits(self, stage: Str) -> Bool {
 }
 
 // The job is overdue and waits, though its first stage is idle, and it isn't paused or held back.
-spec fn Shop.leaves_idle_for(self, job: Job) -> Bool { @is_overdue(job) and @allows(:early, job) }
+spec fn Shop.leaves_idle_for(self, job: Job) -> Bool {
+  @is_overdue(job) and @qualifies(:early, job, earlier: [])
+}
 
 spec fn Shop.has_none_out(self) -> Bool {
   every _, job in @jobs { job.state != :released }
@@ -98,10 +97,10 @@ spec fn Shop.is_overloaded_by(self, job: Job) -> Bool {
 spec fn Shop.jumps_ahead(self, start: Shop, job: Job, rival: Job, kind: ReleaseKind) -> Bool {
   starts_alike = rival.route.steps[0].stage == job.route.steps[0].stage
   rival.state == :ready and rival.outranks(job) and match kind {
-    :ordinary => (starts_alike or not start.may_overtake(job))
+    :ordinary => (starts_alike or not start.may_overtake(job, earlier: []))
       and every stage: Text { rival.contribution(stage) <= job.contribution(stage) }
     :early => starts_alike
-      and (@is_overdue(rival) or not @gives_way(rival))
+      and (@is_overdue(rival) or not @gives_way(rival, earlier: []))
       and every name, stage in @stages {
         if rival.visits_later(name) { stage.load < stage.limit or job.visits_later(name) }
       }

@@ -1,5 +1,8 @@
 // The rules of release, as terms for the claims. None of this is compiled, and it calls none of the
 // code that it checks.
+//
+// A review judges each release by the shop as it is at that turn. So a term that takes `earlier` is
+// about the shop once those releases have been made. With `[]`, it's about the shop as it stands.
 
 part of workgate
 
@@ -45,9 +48,35 @@ spec fn Shop.queue_from(self, releases: [Release], stage: Str) -> Int {
   })
 }
 
+// How far the stage's load is under its limit. This is negative if it's over.
+spec fn Shop.room_at(self, name: Str, earlier: [Release]) -> Int {
+  require @stages.has(name)
+
+  @stages[name].limit - @stages[name].load - @load_from(earlier, name)
+}
+
 // Whether this job is the more urgent of the two.
 spec fn Job.outranks(self, rival: Job) -> Bool {
   @due < rival.due or (@due == rival.due and @arrival < rival.arrival)
+}
+
+// Releasing the job would keep every stage on its route within its limit.
+spec fn Shop.fits(self, job: Job, earlier: [Release]) -> Bool {
+  every name, _ in @stages {
+    job.contribution(name) == 0 or job.contribution(name) <= @room_at(name, earlier)
+  }
+}
+
+// A stage is idle when its queue is down to its mark.
+spec fn Shop.starts_at_idle_stage(self, job: Job, earlier: [Release]) -> Bool {
+  @stages.get(job.route.steps[0].stage) is some(first)
+    and first.feed_at is some(mark)
+    and first.queue + @queue_from(earlier, job.route.steps[0].stage) <= mark
+}
+
+// A step after the job's first is at a full stage.
+spec fn Shop.is_held_back(self, job: Job, earlier: [Release]) -> Bool {
+  any name, _ in @stages { job.visits_later(name) and @room_at(name, earlier) <= 0 }
 }
 
 // Whether any step after the job's first is at this stage.
@@ -55,36 +84,12 @@ spec fn Job.visits_later(self, stage: Str) -> Bool {
   any at in 1..@route.steps.size { @route.steps[at].stage == stage }
 }
 
-// The rule for each kind of release, in terms of the job's steps, with no reserved room counted.
-spec fn Shop.allows(self, kind: ReleaseKind, job: Job) -> Bool {
+// The job meets the rule for this kind of release. It may still have to give way.
+spec fn Shop.qualifies(self, kind: ReleaseKind, job: Job, earlier: [Release]) -> Bool {
   job.state == :ready and match kind {
-    :ordinary => every name, stage in @stages {
-      job.contribution(name) == 0 or stage.load + job.contribution(name) <= stage.limit
-    }
-    :early => @stages.get(job.route.steps[0].stage) is some(first)
-      and first.feed_at is some(mark)
-      and first.queue <= mark
-      and every name, stage in @stages { not job.visits_later(name) or stage.load < stage.limit }
+    :ordinary => @fits(job, earlier)
+    :early => @starts_at_idle_stage(job, earlier) and not @is_held_back(job, earlier)
   }
-}
-
-// This is what `allows` would say once the earlier releases had been made.
-spec fn Shop.allows_after(self, earlier: [Release], kind: ReleaseKind, id: Str) -> Bool {
-  @jobs.get(id) is some(job)
-    and job.state == :ready
-    and earlier.count(release => release.job == id) == 0
-    and match kind {
-      :ordinary => every name, stage in @stages {
-        job.contribution(name) == 0
-          or stage.load + @load_from(earlier, name) + job.contribution(name) <= stage.limit
-      }
-      :early => @stages.get(job.route.steps[0].stage) is some(first)
-        and first.feed_at is some(mark)
-        and first.queue + @queue_from(earlier, job.route.steps[0].stage) <= mark
-        and every name, stage in @stages {
-          not job.visits_later(name) or stage.load + @load_from(earlier, name) < stage.limit
-        }
-    }
 }
 
 spec fn Shop.is_overdue(self, job: Job) -> Bool {
@@ -99,118 +104,75 @@ spec fn Job.contends(self, stages: Stages) -> Bool {
 
 spec fn Shop.may_reserve(self, job: Job) -> Bool { @is_overdue(job) and job.contends(@stages) }
 
-// No more urgent job could reserve room in this one's place.
-spec fn Shop.is_priority(self, id: Str) -> Bool {
+// The job may reserve room, and no more urgent one that's still waiting may.
+spec fn Shop.is_priority(self, id: Str, earlier: [Release]) -> Bool {
   @jobs.get(id) is some(job)
     and @may_reserve(job)
-    and every _, rival in @jobs { not (@may_reserve(rival) and rival.outranks(job)) }
-}
-
-// This is what `is_priority` would say once the earlier releases had been made.
-spec fn Shop.is_priority_after(self, earlier: [Release], id: Str) -> Bool {
-  @jobs.get(id) is some(job)
-    and @may_reserve(job)
-    and earlier.count(release => release.job == id) == 0
+    and not is_among(id, earlier)
     and every other, rival in @jobs {
-      if @may_reserve(rival) and rival.outranks(job) {
-        earlier.count(release => release.job == other) > 0
-      }
+      if @may_reserve(rival) and rival.outranks(job) { is_among(other, earlier) }
     }
 }
 
-// Both jobs visit the stage, and together they need more than this room there.
-spec fn Job.crowds(self, other: Job, stage: Str, room: Int) -> Bool {
-  @contribution(stage) > 0
-    and other.contribution(stage) > 0
-    and @contribution(stage) + other.contribution(stage) > room
+spec fn is_among(id: Str, releases: [Release]) -> Bool {
+  releases.count(release => release.job == id) > 0
 }
 
-spec fn Shop.clash_at(self, job: Job, priority: Job, name: Str) -> Bool {
-  @stages.get(name) is some(stage) and job.crowds(priority, name, stage.limit - stage.load)
+// Both jobs visit the stage, and together they need more room than it has.
+spec fn Shop.clash_at(self, job: Job, priority: Job, name: Str, earlier: [Release]) -> Bool {
+  @stages.has(name)
+    and job.contribution(name) > 0
+    and priority.contribution(name) > 0
+    and job.contribution(name) + priority.contribution(name) > @room_at(name, earlier)
 }
 
-// The job is overdue and its first stage is idle, so it needn't leave reserved room free.
-spec fn Shop.may_overtake(self, job: Job) -> Bool {
-  @is_overdue(job)
-    and @stages.get(job.route.steps[0].stage) is some(first)
-    and first.feed_at is some(mark)
-    and first.queue <= mark
-}
-
-// This is what `may_overtake` would say once the earlier releases had been made.
-spec fn Shop.may_overtake_after(self, earlier: [Release], job: Job) -> Bool {
+// The job needn't leave reserved room free.
+spec fn Shop.may_overtake(self, job: Job, earlier: [Release]) -> Bool {
   opaque
-  @is_overdue(job)
-    and @stages.get(job.route.steps[0].stage) is some(first)
-    and first.feed_at is some(mark)
-    and first.queue + @queue_from(earlier, job.route.steps[0].stage) <= mark
+  @is_overdue(job) and @starts_at_idle_stage(job, earlier)
 }
 
-spec fn Shop.gives_way_to(self, id: Str, job: Job) -> Bool {
+spec fn Shop.gives_way_to(self, id: Str, job: Job, earlier: [Release]) -> Bool {
   @jobs.get(id) is some(priority)
-    and @is_priority(id)
+    and @is_priority(id, earlier)
     and priority.outranks(job)
-    and not @may_overtake(job)
-    and any name, _ in @stages { @clash_at(job, priority, name) }
+    and not @may_overtake(job, earlier)
+    and any name, _ in @stages { @clash_at(job, priority, name, earlier) }
 }
 
-spec fn Shop.gives_way_to_after(self, earlier: [Release], id: Str, job: Job) -> Bool {
-  @jobs.get(id) is some(priority)
-    and @is_priority_after(earlier, id)
-    and priority.outranks(job)
-    and not @may_overtake_after(earlier, job)
-    and any name, stage in @stages {
-      job.crowds(priority, name, stage.limit - stage.load - @load_from(earlier, name))
-    }
-}
-
-spec fn Shop.gives_way(self, job: Job) -> Bool {
+spec fn Shop.gives_way(self, job: Job, earlier: [Release]) -> Bool {
   opaque
-  any id, _ in @jobs { @gives_way_to(id, job) }
+  any id, _ in @jobs { @gives_way_to(id, job, earlier) }
 }
 
-// This is what `gives_way` would say once the earlier releases had been made.
-spec fn Shop.gives_way_after(self, earlier: [Release], job: Job) -> Bool {
-  opaque
-  any id, _ in @jobs { @gives_way_to_after(earlier, id, job) }
+// Nothing keeps the job from this kind of release, though it may not be its turn.
+spec fn Shop.may_go(self, kind: ReleaseKind, id: Str, earlier: [Release]) -> Bool {
+  @jobs.get(id) is some(job)
+    and not is_among(id, earlier)
+    and @qualifies(kind, job, earlier)
+    and not @gives_way(job, earlier)
 }
 
-spec fn Shop.lets_go(self, kind: ReleaseKind, job: Job) -> Bool {
-  @allows(kind, job) and not @gives_way(job)
-}
-
-// This is what `lets_go` would say once the earlier releases had been made.
-spec fn Shop.lets_go_after(self, earlier: [Release], kind: ReleaseKind, id: Str) -> Bool {
-  @allows_after(earlier, kind, id)
-    and @jobs.get(id) is some(job)
-    and not @gives_way_after(earlier, job)
-}
-
-spec fn Shop.lets_none_go(self, kind: ReleaseKind) -> Bool {
-  every _, job in @jobs { not @lets_go(kind, job) }
+spec fn Shop.none_may_go(self, kind: ReleaseKind, earlier: [Release]) -> Bool {
+  every id, _ in @jobs { not @may_go(kind, id, earlier) }
 }
 
 // The job may go by this kind of release, and no more urgent job may. Nothing goes early while any
 // job may go as an ordinary release, so a job that fits is never marked early.
-spec fn Shop.is_next(self, id: Str, kind: ReleaseKind) -> Bool {
+spec fn Shop.is_next(self, kind: ReleaseKind, id: Str, earlier: [Release]) -> Bool {
   @jobs.get(id) is some(job)
-    and @lets_go(kind, job)
-    and (kind == :ordinary or @lets_none_go(:ordinary))
-    and every _, rival in @jobs { not (@lets_go(kind, rival) and rival.outranks(job)) }
-}
-
-// This is what `is_next` would say once the earlier releases had been made.
-spec fn Shop.is_next_after(self, earlier: [Release], release: Release) -> Bool {
-  @jobs.get(release.job) is some(job)
-    and release.first_stage == job.route.steps[0].stage
-    and @lets_go_after(earlier, release.kind, release.job)
-    and every id, rival in @jobs {
-      not (@lets_go_after(earlier, release.kind, id) and rival.outranks(job))
-        and not (@lets_go_after(earlier, :ordinary, id) and release.kind == :early)
-    }
+    and @may_go(kind, id, earlier)
+    and (kind == :ordinary or @none_may_go(:ordinary, earlier))
+    and every other, rival in @jobs { not (@may_go(kind, other, earlier) and rival.outranks(job)) }
 }
 
 // Each release is the one that's next once those before it have been made.
 spec fn Shop.is_in_turn(self, releases: [Release]) -> Bool {
-  every at, release in releases { @is_next_after(releases[..at], release) }
+  every at, release in releases {
+    @is_next(release.kind, release.job, releases[..at]) and @names_first_stage(release)
+  }
+}
+
+spec fn Shop.names_first_stage(self, release: Release) -> Bool {
+  @jobs.get(release.job) is some(job) and release.first_stage == job.route.steps[0].stage
 }
