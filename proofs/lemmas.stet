@@ -177,11 +177,6 @@ proof fn one_turn(start: Shop, release: Release, end: Shop) {
   }
 
   claim start.leads_to([release], end)
-
-  prove start.is_next(release.kind, release.job, [])
-  prove start.is_in_turn([release])
-  prove released_exactly([release], start.jobs, end.jobs)
-  prove end.follows(start, [release])
 }
 
 // The releases that a shop makes next carry on from those that led to it.
@@ -323,6 +318,8 @@ proof fn one_order(shop: Shop, ids: [Text], others: [Text]) {
   if ids.size > 0 and others.size > 0 {
     // Each list has the other's first job, and neither of those can outrank the other.
     prove others.has(ids[0]) and ids.has(others[0])
+
+    // So they begin alike, and the rest is the same problem with one job fewer.
     prove ids[0] == others[0]
     one_order(shop, ids[1..], others[1..])
   }

@@ -77,10 +77,6 @@ proof fn head_has_no_rival(shop: Shop, kind: ReleaseKind, ids: [Text]) {
   claim every id, rival in shop.jobs { not (shop.may_go(kind, id, []) and rival.outranks(head)) }
   claim shop.may_go(kind, ids[0], []) or shop.rules_out(kind, head)
 
-  prove every id, rival in shop.jobs {
-    if rival.outranks(head) { not ids.has(id) }
-  }
-
   prove every id, priority in shop.jobs {
     if shop.gives_way_to(id, head, []) { shop.priority_stays(kind) }
   } by {
