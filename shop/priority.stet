@@ -52,7 +52,7 @@ pub fn Shop.priority_job(self) -> Text? {
 
 // Enters a job that's new, has been resumed or has a new due date. If the job isn't ready, its
 // entry is just one more that's stale.
-fn Priority.enter(edit self, id: Str, rank: Rank, jobs: Jobs, stages: Stages) {
+inline fn Priority.enter(edit self, id: Str, rank: Rank, jobs: Jobs, stages: Stages) {
   proved require @ranking.size_with_aside < Int.max_value() and has_every_stage(stages, jobs)
 
   if @cutoff is not none { @ranking.add(Entry { rank, id }) }
